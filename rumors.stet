@@ -2,11 +2,16 @@
 
 pub module
 
-pub type Count = Int where it >= 1
+import ./backlog { Backlog }
+import ./item { Item }
+
+pub type Count = item.Count
 
 pub data Settings {
   // How many times an item is sent before it retires.
   allowed_sends: Count = 8,
+  // The bytes that your packet format adds to each payload, such as a length in front of it.
+  item_overhead: u16 = 0,
 }
 
 // What's being said about a subject. A higher version is newer. The payload is the whole message as
@@ -16,28 +21,27 @@ pub data News<Subject> { subject: Subject, version: u64, payload: List<u8> }
 // How some news compares with the newest that had been seen about its subject.
 pub type Freshness = newer | same | older
 
-type Item { payload: List<u8>, allowed_sends: Count }
-
 pub type Rumors<Subject: Key + Copy + Owned> {
   settings: Settings,
   // A version outlives its item, or a late echo would start the rumor all over again.
   versions: Map<Subject, u64>,
-  items: Map<Subject, Item>,
+  backlog: Backlog<Subject>,
+  next_serial: Size = 0,
 }
 
 pub fn Rumors.new(settings: Settings) -> Rumors<Subject> {
-  Rumors { settings, versions: Map(), items: Map() }
+  Rumors { settings, versions: Map(), backlog: Backlog.new() }
 }
 
 // Returns the number of items that are waiting to be sent.
-pub fn Rumors.waiting_count(self) -> Size { @items.size }
+pub fn Rumors.waiting_count(self) -> Size { @backlog.items.size }
 
 // Returns the newest version that has been seen, even if its item has retired.
 pub fn Rumors.version(self, subject: Subject) -> u64? { @versions.get(subject) }
 
 // Returns how many more times a subject's news may be sent, which is 0 if none is waiting.
 pub fn Rumors.sends_left(self, subject: Subject) -> Int {
-  @items.get(subject)?.allowed_sends else 0
+  @backlog.items.get(subject)?.sends_left() else 0
 }
 
 pub fn Rumors.freshness(self, subject: Subject, version: u64) -> Freshness {
@@ -57,13 +61,36 @@ pub fn Rumors.queue(
 
   News { subject, version, payload } = take news
   @versions[subject] = version
-  @items[subject] = Item { payload, allowed_sends: allowed_sends else @settings.allowed_sends }
+  @backlog.put(subject, Item {
+    serial: @next_serial,
+    version,
+    size: payload.size + @settings.item_overhead,
+    payload,
+    allowed_sends: allowed_sends else @settings.allowed_sends,
+  })
+
+  @next_serial += 1
   :newer
+}
+
+// Returns the news to attach to a packet that has this many bytes to spare, and counts it as sent.
+// The least repeated items go first, and one that doesn't fit is passed over for others that do.
+pub fn Rumors.pack(edit self, room: Int) -> List<News<Subject>> {
+  @backlog.choose(room).map(subject => @send(subject))
+}
+
+// Counts one send of an item, and retires it if that was its last.
+fn Rumors.send(edit self, subject: Subject) -> News<Subject> {
+  var item = @backlog.remove(subject) else panic("only a waiting item is sent")
+  news = News { subject, version: item.version, payload: item.payload }
+  item.sends += 1
+  if not item.is_finished() { @backlog.put(subject, item) }
+  news
 }
 
 // Drops all that's held about a subject, including any waiting item. Its version goes too, so wait
 // until old news about it has died out, or that will be taken for new.
 pub fn Rumors.forget(edit self, subject: Subject) {
   @versions.swap_remove(subject)
-  @items.swap_remove(subject)
+  _ = @backlog.remove(subject)
 }

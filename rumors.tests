@@ -29,3 +29,65 @@ test "a forgotten subject starts from nothing" {
   expect rumors.version("a") is none and rumors.sends_left("a") == 0
   expect rumors.queue(news("a", 1)) == :newer
 }
+
+fn subjects(packet: [News<Text>]) -> Text { packet.map(each => each.subject).join(" ") }
+
+test "an item retires after exactly its allowed sends" {
+  allowed_sends = each(1, 2, 7)
+  var rumors = Rumors<Text>.new(Settings { allowed_sends })
+  _ = rumors.queue(news("a", 1))
+  for _ in 0..allowed_sends { expect rumors.pack(100) == [news("a", 1)] }
+  expect rumors.pack(100) == [] and rumors.waiting_count() == 0
+}
+
+test "an echo doesn't revive retired news" {
+  var rumors = Rumors<Text>.new(Settings { allowed_sends: 1 })
+  _ = rumors.queue(news("a", 5))
+  _ = rumors.pack(100)
+  expect rumors.queue(news("a", 5)) == :same and rumors.queue(news("a", 4)) == :older
+  expect rumors.pack(100) == []
+}
+
+test "newer news is sent in place of older, with a fresh count" {
+  var rumors = Rumors<Text>.new(Settings { allowed_sends: 2 })
+  _ = rumors.queue(news("a", 1))
+  _ = rumors.pack(100)
+  _ = rumors.queue(news("a", 2))
+  _ = rumors.queue(news("a", 2, size: 3))
+  _ = rumors.queue(news("a", 1))
+  for _ in 0..2 { expect rumors.pack(100) == [news("a", 2)] }
+  expect rumors.pack(100) == []
+}
+
+test "the least sent go first, and among equals the oldest" {
+  var rumors = Rumors<Text>.new(Settings {})
+  for subject in ["c", "a", "b"] { _ = rumors.queue(news(subject, 1)) }
+  expect subjects(rumors.pack(20)) == "c a"
+  expect subjects(rumors.pack(20)) == "b c"
+  _ = rumors.queue(news("d", 1))
+  expect subjects(rumors.pack(40)) == "d a b c"
+}
+
+test "smaller items fill the gap that a larger one can't" {
+  var rumors = Rumors<Text>.new(Settings {})
+  _ = rumors.queue(news("tiny", 1, size: 1))
+  _ = rumors.pack(1)
+  for size in [4, 50, 7, 6] { _ = rumors.queue(news("{size}", 1, size)) }
+  expect subjects(rumors.pack(12)) == "7 4 tiny"
+  expect rumors.sends_left("50") == 8 and rumors.sends_left("6") == 8
+}
+
+test "each item's overhead counts against the room" {
+  var rumors = Rumors<Text>.new(Settings { item_overhead: 2 })
+  for subject in ["a", "b"] { _ = rumors.queue(news(subject, 1)) }
+  expect rumors.pack(11).size == 0
+  expect rumors.pack(23).size == 1
+  expect rumors.pack(24).size == 2
+}
+
+test "an empty payload fits in a full packet, but not in one that's over its limit" {
+  var rumors = Rumors<Text>.new(Settings {})
+  _ = rumors.queue(news("a", 1, size: 0))
+  expect rumors.pack(each(-1, Int.min_value())) == []
+  expect subjects(rumors.pack(each(0, Int.max_value()))) == "a"
+}

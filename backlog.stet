@@ -1,0 +1,44 @@
+// The items that are waiting, kept in the order in which they get rides.
+
+import sorted { SortedMap }
+import ./item { Item, Rank, first_to_fit }
+
+// To change an item, remove it and put it back, which keeps the index in step.
+pub type Backlog<Subject: Key + Copy + Owned> {
+  pub readonly items: Map<Subject, Item>,
+  by_rank: SortedMap<Rank, Subject>,
+}
+
+pub fn Backlog.new() -> Backlog<Subject> { Backlog { items: Map(), by_rank: SortedMap.new() } }
+
+// Adds an item, in place of any other about the same subject.
+pub fn Backlog.put(edit self, subject: Subject, take item: Item) {
+  _ = @remove(subject)
+  _ = @by_rank.put(item.rank(), subject)
+  @items[subject] = item
+}
+
+pub fn Backlog.remove(edit self, subject: Subject) -> Item? {
+  item = try @items.swap_remove(subject)
+  _ = @by_rank.remove(item.rank())
+  item
+}
+
+// Goes through the items by rank, and chooses each that fits in the room that's still left.
+pub fn Backlog.choose(self, room: Int) -> List<Subject> {
+  if room < 0 { return [] }
+
+  var chosen = List<Subject>(), room_left = room, rest = @by_rank.iter()
+  while rest.next() is some(entry) {
+    item = @items[entry.value]
+    if item.size > room_left {
+      // Skipping all that are too large keeps a nearly full packet from visiting every item.
+      rest = rest.at_least(first_to_fit(entry.key, room_left))
+    } else {
+      chosen.push(entry.value)
+      room_left -= item.size
+    }
+  }
+
+  chosen
+}

@@ -1,0 +1,28 @@
+// One piece of news that's waiting to be sent, and how far it has spread.
+
+pub type Count = Int where it >= 1
+
+// The item with the lowest rank gets the first ride. A rank is its sends, its size negated, and its
+// serial number.
+pub type Rank = (Int, Int, Int)
+
+pub data Item {
+  // Numbers the items in the order that they came, so no two have the same rank.
+  serial: Int,
+  version: u64,
+  payload: List<u8>,
+  // The room that it takes in a packet.
+  size: Size,
+  allowed_sends: Count,
+  sends: Int = 0,
+}
+
+pub fn Item.sends_left(self) -> Int { @allowed_sends - @sends }
+
+pub fn Item.is_finished(self) -> Bool { @sends >= @allowed_sends }
+
+// Larger items go first, since small ones can fill the gaps that they leave.
+pub fn Item.rank(self) -> Rank { (@sends, -@size, @serial) }
+
+// Returns the lowest rank of an item that has been repeated just as often, and fits in this room.
+pub fn first_to_fit(rank: Rank, room: Size) -> Rank { (rank.0, -room, 0) }
