@@ -2,11 +2,11 @@
 
 pub type Count = Int where it >= 1
 
-// The item with the lowest rank gets the first ride. A rank is its sends, its size negated, and its
-// serial number.
-pub type Rank = (Int, Int, Int)
+// The item with the lowest rank gets the first ride. A rank is its sends, the number of peers who
+// have said it, its size negated, and its serial number.
+pub type Rank = (Int, Int, Int, Int)
 
-pub data Item {
+pub data Item<Peer: Key + Copy + Owned> {
   // Numbers the items in the order that they came, so no two have the same rank.
   serial: Int,
   version: u64,
@@ -15,6 +15,11 @@ pub data Item {
   size: Size,
   allowed_sends: Count,
   sends: Int = 0,
+  // The peers that are known to have it.
+  holders: Set<Peer> = Set(),
+  // The peers that have been heard saying it. One that restarts is no longer a holder, but stays
+  // here, so that it can't count twice.
+  speakers: Set<Peer> = Set(),
 }
 
 pub fn Item.sends_left(self) -> Int { @allowed_sends - @sends }
@@ -22,7 +27,7 @@ pub fn Item.sends_left(self) -> Int { @allowed_sends - @sends }
 pub fn Item.is_finished(self) -> Bool { @sends >= @allowed_sends }
 
 // Larger items go first, since small ones can fill the gaps that they leave.
-pub fn Item.rank(self) -> Rank { (@sends, -@size, @serial) }
+pub fn Item.rank(self) -> Rank { (@sends, @speakers.size, -@size, @serial) }
 
 // Returns the lowest rank of an item that has been repeated just as often, and fits in this room.
-pub fn first_to_fit(rank: Rank, room: Size) -> Rank { (rank.0, -room, 0) }
+pub fn first_to_fit(rank: Rank, room: Size) -> Rank { (rank.0, rank.1, -room, 0) }

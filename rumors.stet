@@ -10,6 +10,9 @@ pub type Count = item.Count
 pub data Settings {
   // How many times an item is sent before it retires.
   allowed_sends: Count = 8,
+  // An item is suppressed once this many different peers have been heard saying it. The peer that
+  // first told you is one of them, so with 1, news from a peer is never passed on.
+  quiet_after: Count = 4,
   // The bytes that your packet format adds to each payload, such as a length in front of it.
   item_overhead: u16 = 0,
 }
@@ -21,15 +24,15 @@ pub data News<Subject> { subject: Subject, version: u64, payload: List<u8> }
 // How some news compares with the newest that had been seen about its subject.
 pub type Freshness = newer | same | older
 
-pub type Rumors<Subject: Key + Copy + Owned> {
+pub type Rumors<Subject: Key + Copy + Owned, Peer: Key + Copy + Owned> {
   settings: Settings,
   // A version outlives its item, or a late echo would start the rumor all over again.
   versions: Map<Subject, u64>,
-  backlog: Backlog<Subject>,
+  backlog: Backlog<Subject, Peer>,
   next_serial: Size = 0,
 }
 
-pub fn Rumors.new(settings: Settings) -> Rumors<Subject> {
+pub fn Rumors.new(settings: Settings) -> Rumors<Subject, Peer> {
   Rumors { settings, versions: Map(), backlog: Backlog.new() }
 }
 
@@ -73,10 +76,42 @@ pub fn Rumors.queue(
   :newer
 }
 
+// Reports news that a peer said, whether to you or to someone else. Newer news is queued, to be
+// passed on. Unless it's older, the peer is then known to have it, and counts toward quiet_after.
+pub fn Rumors.hear(
+  edit self,
+  peer: Peer,
+  take news: News<Subject>,
+  allowed_sends: Count? = none,
+) -> Freshness {
+  subject = news.subject
+  freshness = @queue(news, allowed_sends)
+  if freshness != :older { @count_speaker(peer, subject) }
+  freshness
+}
+
+fn Rumors.count_speaker(edit self, peer: Peer, subject: Subject) {
+  var item = @backlog.remove(subject) else return
+  item.holders.add(peer)
+  item.speakers.add(peer)
+  if item.speakers.size < @settings.quiet_after { @backlog.put(subject, item) }
+}
+
+// Reports that a peer has this version, as when it acknowledges a packet. It won't be sent the
+// waiting item, unless that's newer. This doesn't count toward quiet_after, since the peer may not
+// have told anyone.
+pub fn Rumors.acknowledge(edit self, peer: Peer, subject: Subject, version: u64) {
+  @backlog.add_holder(peer, subject, version)
+}
+
+// Forgets what a peer is known to have. Call it when the peer restarts.
+pub fn Rumors.forget_peer(edit self, peer: Peer) { @backlog.remove_holder(peer) }
+
 // Returns the news to attach to a packet that has this many bytes to spare, and counts it as sent.
-// The least repeated items go first, and one that doesn't fit is passed over for others that do.
-pub fn Rumors.pack(edit self, room: Int) -> List<News<Subject>> {
-  @backlog.choose(room).map(subject => @send(subject))
+// The least repeated items go first. One that doesn't fit, or that the recipient is known to have,
+// is passed over for others.
+pub fn Rumors.pack(edit self, recipient: Peer, room: Int) -> List<News<Subject>> {
+  @backlog.choose(recipient, room).map(subject => @send(subject))
 }
 
 // Counts one send of an item, and retires it if that was its last.
