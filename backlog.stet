@@ -1,30 +1,36 @@
-// The items that are waiting, kept in the order in which they get rides.
+// The items that are waiting, indexed by which gets the next ride, and whose timer is next.
 
 import sorted { SortedMap }
-import ./item { Item, Rank, first_to_fit }
+import ./item { Item, Rank, Turn, first_to_fit }
 
-// To change an item's rank, remove it and put it back, which keeps the index in step.
+// To change an item's rank or timer, remove it and put it back, which keeps the indexes in step.
 pub type Backlog<Subject: Key + Copy + Owned, Peer: Key + Copy + Owned> {
   pub readonly items: Map<Subject, Item<Peer>>,
   by_rank: SortedMap<Rank, Subject>,
+  by_turn: SortedMap<Turn, Subject>,
 }
 
 pub fn Backlog.new() -> Backlog<Subject, Peer> {
-  Backlog { items: Map(), by_rank: SortedMap.new() }
+  Backlog { items: Map(), by_rank: SortedMap.new(), by_turn: SortedMap.new() }
 }
 
 // Adds an item, in place of any other about the same subject.
 pub fn Backlog.put(edit self, subject: Subject, take item: Item<Peer>) {
   _ = @remove(subject)
   _ = @by_rank.put(item.rank(), subject)
+  _ = @by_turn.put(item.turn(), subject)
   @items[subject] = item
 }
 
 pub fn Backlog.remove(edit self, subject: Subject) -> Item<Peer>? {
   item = try @items.swap_remove(subject)
   _ = @by_rank.remove(item.rank())
+  _ = @by_turn.remove(item.turn())
   item
 }
+
+// Returns the subject whose timer runs out first.
+pub fn Backlog.next_turn(self) -> Subject? { @by_turn.first()?.value }
 
 // Notes that a peer has this version, which is as good as having any before it.
 pub fn Backlog.add_holder(edit self, peer: Peer, subject: Subject, version: u64) {

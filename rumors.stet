@@ -2,10 +2,13 @@
 
 pub module
 
+import random { Rng }
 import ./backlog { Backlog }
 import ./item { Item }
+import ./timer { Timer }
 
 pub type Count = item.Count
+pub type Wait = timer.Wait
 
 pub data Settings {
   // How many times an item is sent before it retires.
@@ -15,7 +18,14 @@ pub data Settings {
   quiet_after: Count = 4,
   // The bytes that your packet format adds to each payload, such as a length in front of it.
   item_overhead: u16 = 0,
-}
+  // The room for news in a packet that a timer sends. News that needs more is refused, since it
+  // might never be sent.
+  timer_room: Size = 1200,
+  // How long a new item waits for a ride, at most. That doubles each time the item is sent or its
+  // timer runs out, up to longest_wait.
+  first_wait: Wait = 1s,
+  longest_wait: Wait = 30s,
+} where first_wait <= longest_wait
 
 // What's being said about a subject. A higher version is newer. The payload is the whole message as
 // it goes on the wire, so it should spell out the subject and the version too.
@@ -24,16 +34,30 @@ pub data News<Subject> { subject: Subject, version: u64, payload: List<u8> }
 // How some news compares with the newest that had been seen about its subject.
 pub type Freshness = newer | same | older
 
+// What to send when a timer has run out. The first item is the one whose timer it was.
+pub data Packet<Subject, Peer> { recipient: Peer, news: List<News<Subject>> }
+
+// The size includes the item's overhead.
+pub data TooLarge { size: Int, timer_room: Size }
+
+TooLarge is Shown {
+  fn text(self) -> Text {
+    "the news takes {@size} bytes, but timer_room is {@timer_room}"
+  }
+}
+
 pub type Rumors<Subject: Key + Copy + Owned, Peer: Key + Copy + Owned> {
   settings: Settings,
   // A version outlives its item, or a late echo would start the rumor all over again.
   versions: Map<Subject, u64>,
   backlog: Backlog<Subject, Peer>,
+  rng: Rng,
   next_serial: Size = 0,
 }
 
-pub fn Rumors.new(settings: Settings) -> Rumors<Subject, Peer> {
-  Rumors { settings, versions: Map(), backlog: Backlog.new() }
+// Give each member of a group its own seed, or their timers will all run out together.
+pub fn Rumors.new(settings: Settings, seed: i128) -> Rumors<Subject, Peer> {
+  Rumors { settings, versions: Map(), backlog: Backlog.new(), rng: random.new(seed) }
 }
 
 // Returns the number of items that are waiting to be sent.
@@ -57,19 +81,24 @@ pub fn Rumors.freshness(self, subject: Subject, version: u64) -> Freshness {
 pub fn Rumors.queue(
   edit self,
   take news: News<Subject>,
+  now: MonotonicTime,
   allowed_sends: Count? = none,
-) -> Freshness {
+) -> Freshness fails TooLarge {
   freshness = @freshness(news.subject, news.version)
   if freshness != :newer { return freshness }
+
+  size = news.payload.size + @settings.item_overhead
+  if size > @settings.timer_room { fail TooLarge { size, timer_room: @settings.timer_room } }
 
   News { subject, version, payload } = take news
   @versions[subject] = version
   @backlog.put(subject, Item {
     serial: @next_serial,
     version,
-    size: payload.size + @settings.item_overhead,
     payload,
+    size,
     allowed_sends: allowed_sends else @settings.allowed_sends,
+    timer: Timer.start(@settings.first_wait, now, edit @rng),
   })
 
   @next_serial += 1
@@ -82,10 +111,11 @@ pub fn Rumors.hear(
   edit self,
   peer: Peer,
   take news: News<Subject>,
+  now: MonotonicTime,
   allowed_sends: Count? = none,
-) -> Freshness {
+) -> Freshness fails TooLarge {
   subject = news.subject
-  freshness = @queue(news, allowed_sends)
+  freshness = @queue(news, now, allowed_sends)
   if freshness != :older { @count_speaker(peer, subject) }
   freshness
 }
@@ -110,17 +140,62 @@ pub fn Rumors.forget_peer(edit self, peer: Peer) { @backlog.remove_holder(peer) 
 // Returns the news to attach to a packet that has this many bytes to spare, and counts it as sent.
 // The least repeated items go first. One that doesn't fit, or that the recipient is known to have,
 // is passed over for others.
-pub fn Rumors.pack(edit self, recipient: Peer, room: Int) -> List<News<Subject>> {
-  @backlog.choose(recipient, room).map(subject => @send(subject))
+pub fn Rumors.pack(
+  edit self,
+  recipient: Peer,
+  room: Int,
+  now: MonotonicTime,
+) -> List<News<Subject>> {
+  var packed = List<News<Subject>>()
+  for subject in @backlog.choose(recipient, room) {
+    item = @backlog.remove(subject) else panic("a chosen item is waiting")
+    packed.push(@send(subject, item, now))
+  }
+
+  packed
 }
 
-// Counts one send of an item, and retires it if that was its last.
-fn Rumors.send(edit self, subject: Subject) -> News<Subject> {
-  var item = @backlog.remove(subject) else panic("only a waiting item is sent")
+// Returns when to call pack_overdue next, or none if nothing is waiting. Ask again after any
+// change.
+pub fn Rumors.next_deadline(self) -> MonotonicTime? {
+  @backlog.items[try @backlog.next_turn()].timer.deadline
+}
+
+// Returns a packet for the item whose timer ran out first, and counts it as sent. Call it until it
+// returns none. The recipient is chosen at random from the peers that aren't known to have the
+// item, and other news rides along. If there's no such peer, the timer just backs off.
+pub fn Rumors.pack_overdue(edit self, peers: [Peer], now: MonotonicTime) -> Packet<Subject, Peer>? {
+  loop {
+    subject = try @backlog.next_turn()
+    if not @backlog.items[subject].timer.has_run_out(now) { return none }
+
+    // The item stays out of the backlog for now, so that it can't also ride along with itself.
+    item = @backlog.remove(subject) else panic("an item with a turn is waiting")
+    if @rng.choice(peers.filter(peer => not item.holders.has(peer))) is some(recipient) {
+      riders = @pack(recipient, @settings.timer_room - item.size, now)
+      return Packet { recipient, news: [@send(subject, item, now)] + riders }
+    }
+
+    @wait_again(subject, item, now)
+  }
+}
+
+// Counts one send of an item that has been taken out, and puts it back unless that was its last.
+fn Rumors.send(
+  edit self,
+  subject: Subject,
+  take item: Item<Peer>,
+  now: MonotonicTime,
+) -> News<Subject> {
   news = News { subject, version: item.version, payload: item.payload }
   item.sends += 1
-  if not item.is_finished() { @backlog.put(subject, item) }
+  if not item.is_finished() { @wait_again(subject, item, now) }
   news
+}
+
+fn Rumors.wait_again(edit self, subject: Subject, take item: Item<Peer>, now: MonotonicTime) {
+  item.timer.back_off(@settings.longest_wait, now, edit @rng)
+  @backlog.put(subject, item)
 }
 
 // Drops all that's held about a subject, including any waiting item. Its version goes too, so wait

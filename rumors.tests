@@ -1,144 +1,233 @@
+const start = MonotonicTime.distant_past() + 1h
+
+fn new_rumors(settings: Settings) -> Rumors<Text, Text> { Rumors.new(settings, 1) }
+
 fn news(subject: Str, version: u64, size: Size = 10) -> News<Text> {
   News { subject, version, payload: List.filled(size, u8.wrap(version)) }
 }
 
 test "only newer news is queued" {
-  var rumors = Rumors<Text, Text>.new(Settings { allowed_sends: 3 })
-  expect rumors.queue(news("a", 5)) == :newer
-  expect rumors.queue(news("a", 5), allowed_sends: 9) == :same
-  expect rumors.queue(news("a", 4), allowed_sends: 9) == :older
+  var rumors = new_rumors(Settings { allowed_sends: 3 })
+  expect rumors.queue(news("a", 5), start) == :newer
+  expect rumors.queue(news("a", 5), start, allowed_sends: 9) == :same
+  expect rumors.queue(news("a", 4), start, allowed_sends: 9) == :older
   expect rumors.version("a") == 5 and rumors.sends_left("a") == 3
 
-  expect rumors.queue(news("a", 6), allowed_sends: 9) == :newer
+  expect rumors.queue(news("a", 6), start, allowed_sends: 9) == :newer
   expect rumors.version("a") == 6 and rumors.sends_left("a") == 9
   expect rumors.waiting_count() == 1
 }
 
 test "each subject has its own versions, over the whole range" {
-  var rumors = Rumors<Text, Text>.new(Settings {})
-  expect rumors.queue(news("a", u64.max_value())) == :newer
-  expect rumors.queue(news("b", 0)) == :newer
-  expect rumors.queue(news("a", 0)) == :older
+  var rumors = new_rumors(Settings {})
+  expect rumors.queue(news("a", u64.max_value()), start) == :newer
+  expect rumors.queue(news("b", 0), start) == :newer
+  expect rumors.queue(news("a", 0), start) == :older
   expect rumors.waiting_count() == 2
 }
 
 test "a forgotten subject starts from nothing" {
-  var rumors = Rumors<Text, Text>.new(Settings {})
-  _ = rumors.queue(news("a", 5))
+  var rumors = new_rumors(Settings {})
+  _ = rumors.queue(news("a", 5), start)
   rumors.forget("a")
   expect rumors.version("a") is none and rumors.sends_left("a") == 0
-  expect rumors.queue(news("a", 1)) == :newer
+  expect rumors.queue(news("a", 1), start) == :newer
 }
 
 fn subjects(packet: [News<Text>]) -> Text { packet.map(each => each.subject).join(" ") }
 
 test "an item retires after exactly its allowed sends" {
   allowed_sends = each(1, 2, 7)
-  var rumors = Rumors<Text, Text>.new(Settings { allowed_sends })
-  _ = rumors.queue(news("a", 1))
-  for _ in 0..allowed_sends { expect rumors.pack("ann", 100) == [news("a", 1)] }
-  expect rumors.pack("ann", 100) == [] and rumors.waiting_count() == 0
+  var rumors = new_rumors(Settings { allowed_sends })
+  _ = rumors.queue(news("a", 1), start)
+  for _ in 0..allowed_sends { expect rumors.pack("ann", 100, start) == [news("a", 1)] }
+  expect rumors.pack("ann", 100, start) == [] and rumors.waiting_count() == 0
 }
 
 test "an echo doesn't revive retired news" {
-  var rumors = Rumors<Text, Text>.new(Settings { allowed_sends: 1 })
-  _ = rumors.queue(news("a", 5))
-  _ = rumors.pack("ann", 100)
-  expect rumors.queue(news("a", 5)) == :same and rumors.queue(news("a", 4)) == :older
-  expect rumors.pack("ann", 100) == []
+  var rumors = new_rumors(Settings { allowed_sends: 1 })
+  _ = rumors.queue(news("a", 5), start)
+  _ = rumors.pack("ann", 100, start)
+  expect rumors.queue(news("a", 5), start) == :same and rumors.queue(news("a", 4), start) == :older
+  expect rumors.pack("ann", 100, start) == []
 }
 
 test "newer news is sent in place of older, with a fresh count" {
-  var rumors = Rumors<Text, Text>.new(Settings { allowed_sends: 2 })
-  _ = rumors.queue(news("a", 1))
-  _ = rumors.pack("ann", 100)
-  _ = rumors.queue(news("a", 2))
-  _ = rumors.queue(news("a", 2, size: 3))
-  _ = rumors.queue(news("a", 1))
-  for _ in 0..2 { expect rumors.pack("ann", 100) == [news("a", 2)] }
-  expect rumors.pack("ann", 100) == []
+  var rumors = new_rumors(Settings { allowed_sends: 2 })
+  _ = rumors.queue(news("a", 1), start)
+  _ = rumors.pack("ann", 100, start)
+  _ = rumors.queue(news("a", 2), start)
+  _ = rumors.queue(news("a", 2, size: 3), start)
+  _ = rumors.queue(news("a", 1), start)
+  for _ in 0..2 { expect rumors.pack("ann", 100, start) == [news("a", 2)] }
+  expect rumors.pack("ann", 100, start) == []
 }
 
 test "the least sent go first, and among equals the oldest" {
-  var rumors = Rumors<Text, Text>.new(Settings {})
-  for subject in ["c", "a", "b"] { _ = rumors.queue(news(subject, 1)) }
-  expect subjects(rumors.pack("ann", 20)) == "c a"
-  expect subjects(rumors.pack("ann", 20)) == "b c"
-  _ = rumors.queue(news("d", 1))
-  expect subjects(rumors.pack("ann", 40)) == "d a b c"
+  var rumors = new_rumors(Settings {})
+  for subject in ["c", "a", "b"] { _ = rumors.queue(news(subject, 1), start) }
+  expect subjects(rumors.pack("ann", 20, start)) == "c a"
+  expect subjects(rumors.pack("ann", 20, start)) == "b c"
+  _ = rumors.queue(news("d", 1), start)
+  expect subjects(rumors.pack("ann", 40, start)) == "d a b c"
 }
 
 test "smaller items fill the gap that a larger one can't" {
-  var rumors = Rumors<Text, Text>.new(Settings {})
-  _ = rumors.queue(news("tiny", 1, size: 1))
-  _ = rumors.pack("ann", 1)
-  for size in [4, 50, 7, 6] { _ = rumors.queue(news("{size}", 1, size)) }
-  expect subjects(rumors.pack("ann", 12)) == "7 4 tiny"
+  var rumors = new_rumors(Settings {})
+  _ = rumors.queue(news("tiny", 1, size: 1), start)
+  _ = rumors.pack("ann", 1, start)
+  for size in [4, 50, 7, 6] { _ = rumors.queue(news("{size}", 1, size), start) }
+  expect subjects(rumors.pack("ann", 12, start)) == "7 4 tiny"
   expect rumors.sends_left("50") == 8 and rumors.sends_left("6") == 8
 }
 
 test "each item's overhead counts against the room" {
-  var rumors = Rumors<Text, Text>.new(Settings { item_overhead: 2 })
-  for subject in ["a", "b"] { _ = rumors.queue(news(subject, 1)) }
-  expect rumors.pack("ann", 11).size == 0
-  expect rumors.pack("ann", 23).size == 1
-  expect rumors.pack("ann", 24).size == 2
+  var rumors = new_rumors(Settings { item_overhead: 2 })
+  for subject in ["a", "b"] { _ = rumors.queue(news(subject, 1), start) }
+  expect rumors.pack("ann", 11, start).size == 0
+  expect rumors.pack("ann", 23, start).size == 1
+  expect rumors.pack("ann", 24, start).size == 2
 }
 
 test "an empty payload fits in a full packet, but not in one that's over its limit" {
-  var rumors = Rumors<Text, Text>.new(Settings {})
-  _ = rumors.queue(news("a", 1, size: 0))
-  expect rumors.pack("ann", each(-1, Int.min_value())) == []
-  expect subjects(rumors.pack("ann", each(0, Int.max_value()))) == "a"
+  var rumors = new_rumors(Settings {})
+  _ = rumors.queue(news("a", 1, size: 0), start)
+  expect rumors.pack("ann", each(-1, Int.min_value()), start) == []
+  expect subjects(rumors.pack("ann", each(0, Int.max_value()), start)) == "a"
 }
 
 test "news from a peer is passed on to the others, and not back" {
-  var rumors = Rumors<Text, Text>.new(Settings {})
-  expect rumors.hear("ann", news("a", 1)) == :newer
-  expect rumors.pack("ann", 100) == [] and rumors.sends_left("a") == 8
-  expect rumors.pack("bob", 100) == [news("a", 1)]
+  var rumors = new_rumors(Settings {})
+  expect rumors.hear("ann", news("a", 1), start) == :newer
+  expect rumors.pack("ann", 100, start) == [] and rumors.sends_left("a") == 8
+  expect rumors.pack("bob", 100, start) == [news("a", 1)]
 }
 
 test "a peer with older news is still sent the newer" {
-  var rumors = Rumors<Text, Text>.new(Settings { quiet_after: 2 })
-  _ = rumors.hear("ann", news("a", 1))
-  _ = rumors.queue(news("a", 2))
-  for peer in ["ann", "bob"] { expect rumors.hear(peer, news("a", 1)) == :older }
+  var rumors = new_rumors(Settings { quiet_after: 2 })
+  _ = rumors.hear("ann", news("a", 1), start)
+  _ = rumors.queue(news("a", 2), start)
+  for peer in ["ann", "bob"] { expect rumors.hear(peer, news("a", 1), start) == :older }
   rumors.acknowledge("ann", "a", 1)
-  expect rumors.pack("ann", 100) == [news("a", 2)]
+  expect rumors.pack("ann", 100, start) == [news("a", 2)]
 }
 
 test "it takes different peers to suppress an item, and it stays suppressed" {
-  var rumors = Rumors<Text, Text>.new(Settings { quiet_after: 3 })
-  _ = rumors.queue(news("a", 1))
-  for peer in ["ann", "ann", "bob", "ann"] { expect rumors.hear(peer, news("a", 1)) == :same }
+  var rumors = new_rumors(Settings { quiet_after: 3 })
+  _ = rumors.queue(news("a", 1), start)
+  for peer in ["ann", "ann", "bob", "ann"] {
+    expect rumors.hear(peer, news("a", 1), start) == :same
+  }
+
   expect rumors.sends_left("a") == 8
 
   for peer in ["cat", "dan"] {
-    expect rumors.hear(peer, news("a", 1)) == :same
-    expect rumors.pack("eve", 100) == []
+    expect rumors.hear(peer, news("a", 1), start) == :same
+    expect rumors.pack("eve", 100, start) == []
   }
 }
 
 test "an acknowledgment spares that peer, and suppresses nothing" {
-  var rumors = Rumors<Text, Text>.new(Settings { quiet_after: 1 })
-  _ = rumors.queue(news("a", 1))
+  var rumors = new_rumors(Settings { quiet_after: 1 })
+  _ = rumors.queue(news("a", 1), start)
   rumors.acknowledge("ann", "a", each(1, 2))
-  expect rumors.pack("ann", 100) == [] and rumors.pack("bob", 100) == [news("a", 1)]
+  expect rumors.pack("ann", 100, start) == [] and rumors.pack("bob", 100, start) == [news("a", 1)]
 }
 
 test "a peer that restarts is told again, but counts only once" {
-  var rumors = Rumors<Text, Text>.new(Settings { quiet_after: 2 })
-  _ = rumors.hear("ann", news("a", 1))
+  var rumors = new_rumors(Settings { quiet_after: 2 })
+  _ = rumors.hear("ann", news("a", 1), start)
   rumors.forget_peer("ann")
-  expect rumors.pack("ann", 100) == [news("a", 1)]
-  _ = rumors.hear("ann", news("a", 1))
+  expect rumors.pack("ann", 100, start) == [news("a", 1)]
+  _ = rumors.hear("ann", news("a", 1), start)
   expect rumors.sends_left("a") == 7
 }
 
 test "of two items sent equally often, the one that fewer peers have said goes first" {
-  var rumors = Rumors<Text, Text>.new(Settings {})
-  _ = rumors.hear("bob", news("heard", 1))
-  _ = rumors.queue(news("own", 1))
-  expect subjects(rumors.pack("ann", 100)) == "own heard"
+  var rumors = new_rumors(Settings {})
+  _ = rumors.hear("bob", news("heard", 1), start)
+  _ = rumors.queue(news("own", 1), start)
+  expect subjects(rumors.pack("ann", 100, start)) == "own heard"
+}
+
+fn deadline(rumors: Rumors<Text, Text>) -> MonotonicTime {
+  rumors.next_deadline() else panic("nothing is waiting")
+}
+
+test "an item with no ride is sent by its timer, at ever longer waits" {
+  settings = Settings { allowed_sends: 5, first_wait: 1s, longest_wait: 5s }
+  var rumors = Rumors<Text, Text>.new(settings, each(0..20)), now = start
+  _ = rumors.queue(news("a", 1), now)
+  for wait in [1s, 2s, 4s, 5s, 5s] {
+    expect wait / 2 <= deadline(rumors) - now <= wait
+    now = deadline(rumors)
+    expect rumors.pack_overdue(["ann"], now - 1us) is none
+    expect rumors.pack_overdue(["ann"], now)?.news == [news("a", 1)]
+  }
+
+  expect rumors.next_deadline() is none
+}
+
+test "a ride puts the timer off, and newer news starts it afresh" {
+  var rumors = new_rumors(Settings {})
+  _ = rumors.queue(news("a", 1), start)
+  _ = rumors.pack("ann", 100, start + 400ms)
+  expect deadline(rumors) >= start + 1400ms
+  _ = rumors.queue(news("a", 2), start + 400ms)
+  expect deadline(rumors) <= start + 1400ms
+}
+
+test "items that share a timer's packet all back off" {
+  var rumors = new_rumors(Settings {}), now = start
+  for n in 0..20 { _ = rumors.queue(news("{n}", 1), now) }
+  for wait in [1s, 2s, 4s, 8s] {
+    expect deadline(rumors) - now >= wait / 2
+    now = deadline(rumors)
+    expect rumors.pack_overdue(["ann"], now)?.news.size == 20
+  }
+}
+
+test "a timer's packet stays within timer_room, and larger news is refused" {
+  var rumors = new_rumors(Settings { timer_room: 24, item_overhead: 2 })
+  for subject in ["a", "b", "c"] { _ = rumors.queue(news(subject, 1), start) }
+  expect rumors.pack_overdue(["ann"], start + 1s)?.news.size == 2
+
+  expect rumors.queue(news("a", 2, size: 23), start) fails TooLarge { size: 25, timer_room: 24 }
+  expect rumors.hear("ann", news("a", 2, size: 23), start) fails TooLarge { .. }
+  expect rumors.version("a") == 1
+  expect rumors.queue(news("a", 2, size: 22), start) == :newer
+}
+
+test "a timer picks among all the peers that lack its item" {
+  var rumors = new_rumors(Settings { allowed_sends: 40 }), told = Set<Text>()
+  _ = rumors.hear("ann", news("a", 1), start)
+  while rumors.next_deadline() is some(now) {
+    told.add(rumors.pack_overdue(["ann", "bob", "cat"], now)?.recipient else "nobody")
+  }
+
+  expect told == Set.of<Text>(["bob", "cat"])
+}
+
+test "with nobody to tell, a timer backs off and keeps its sends for a newcomer" {
+  var rumors = new_rumors(Settings {})
+  _ = rumors.hear("ann", news("a", 1), start)
+  expect rumors.pack_overdue(["ann"], start + 1s) is none and deadline(rumors) >= start + 2s
+  expect rumors.pack_overdue([], start + 3s) is none and deadline(rumors) >= start + 5s
+  expect rumors.sends_left("a") == 8
+  expect rumors.pack_overdue(["ann", "bob"], start + 7s)?.recipient == "bob"
+}
+
+test "suppression stops the timer" {
+  var rumors = new_rumors(Settings { quiet_after: 2 })
+  for peer in ["ann", "bob"] { _ = rumors.hear(peer, news("a", 1), start) }
+  expect rumors.next_deadline() is none and rumors.pack_overdue(["cat"], start + 1h) is none
+}
+
+test "a call that comes very late sends an item once, and doesn't catch up" {
+  var rumors = new_rumors(Settings {})
+  late = each(start + 1000h, MonotonicTime.distant_future())
+  _ = rumors.queue(news("a", 1), start)
+  _ = rumors.hear("ann", news("b", 1), start)
+  expect rumors.pack_overdue(["ann"], late)?.news == [news("a", 1)]
+  expect rumors.pack_overdue(["ann"], late) is none
 }

@@ -1,0 +1,24 @@
+// How long an item waits for a ride before it gets a packet of its own.
+
+import random { Rng }
+
+pub type Wait = Duration where it > 0s
+
+pub type Timer { pub readonly wait: Wait, pub readonly deadline: MonotonicTime }
+
+// The deadline falls at random in the second half of the wait. Peers that heard the same news at
+// once then speak in turn, and the first can suppress the rest.
+pub fn Timer.start(wait: Wait, now: MonotonicTime, edit rng: Rng) -> Timer {
+  early = rng.below(wait.micros() / 2 + 1) * 1us
+  Timer { wait, deadline: now + (wait - early) }
+}
+
+// Starts again from now, with twice the wait.
+pub fn Timer.back_off(edit self, longest_wait: Wait, now: MonotonicTime, edit rng: Rng) {
+  self = Timer.start(min(@wait * 2, longest_wait), now, edit rng)
+}
+
+// Times stop at the distant future, so a timer that ran out there would do so again without end.
+pub fn Timer.has_run_out(self, now: MonotonicTime) -> Bool {
+  @deadline <= now and @deadline < MonotonicTime.distant_future()
+}
