@@ -1,3 +1,5 @@
+import ./tests/model { Model }
+
 const start = MonotonicTime.distant_past() + 1h
 
 fn new_rumors(settings: Settings) -> Rumors<Text, Text> { Rumors.new(settings, 1) }
@@ -230,4 +232,102 @@ test "a call that comes very late sends an item once, and doesn't catch up" {
   _ = rumors.hear("ann", news("b", 1), start)
   expect rumors.pack_overdue(["ann"], late)?.news == [news("a", 1)]
   expect rumors.pack_overdue(["ann"], late) is none
+}
+
+// Runs the same calls on the package and the model. There are few subjects, versions, peers and
+// sizes, so that calls often meet.
+type Trial { real: Rumors<Int, Int>, model: Model, now: MonotonicTime = start }
+
+fn Trial.step(edit self, edit rng: Rng, subject_count: Count) {
+  (peer, subject) = (rng.below(4), rng.below(subject_count))
+  version = u64(max(0, Int(@real.version(subject) else 0) + rng.between(-1, 1)))
+  said = News { subject, version, payload: rng.bytes(rng.below(9)) }
+  match rng.below(20) {
+    0..=2 => {
+      allowed_sends = 1 + rng.below(5)
+      answer = some(@real.queue(said, @now, allowed_sends)) catch _ { none }
+      expect answer == @model.queue(said, @now, allowed_sends)
+    }
+    3..=9 => {
+      answer = some(@real.hear(peer, said, @now)) catch _ { none }
+      expect answer == @model.hear(peer, said, @now)
+    }
+    10 | 11 => {
+      @real.acknowledge(peer, subject, version)
+      @model.acknowledge(peer, subject, version)
+    }
+    12 => {
+      @real.forget(subject)
+      @model.forget(subject)
+    }
+    13 => {
+      @real.forget_peer(peer)
+      @model.forget_peer(peer)
+    }
+    14..=16 => {
+      room = rng.between(-1, 20)
+      expect @real.pack(peer, room, @now) == @model.pack(peer, room, @now)
+    }
+    else => @check_overdue(rng.sample([0, 1, 2, 3], rng.below(4)))
+  }
+
+  @compare(subject_count)
+  @now += rng.below(4) * 1us
+}
+
+fn Trial.check_overdue(edit self, peers: [Int]) {
+  packet = @real.pack_overdue(peers, @now)
+  for entry in @model.waiting().sorted_by(entry => entry.deadline else panic("it was copied")) {
+    if entry.deadline is some(time) and time > @now { break }
+    if peers.all(peer => entry.holders.has(peer)) {
+      @model.back_off(entry.news.subject, @now)
+      continue
+    }
+
+    recipient = packet?.recipient else panic("an overdue item wasn't sent")
+    expect peers.has(recipient) and not entry.holders.has(recipient)
+    expect packet?.news
+      == @model.pack(recipient, @model.settings.timer_room, @now, entry.news.subject)
+    return
+  }
+
+  expect packet is none
+}
+
+fn Trial.compare(edit self, subject_count: Count) {
+  waiting = @model.waiting()
+  for subject in 0..subject_count {
+    expect @real.version(subject) == @model.entry(subject)?.news.version
+    expect @real.sends_left(subject) == waiting
+      .filter(each => each.news.subject == subject)
+      .sum(each => each.allowed_sends - each.sends)
+  }
+
+  var deadlines = List<MonotonicTime>()
+  for subject in waiting.map(each => each.news.subject) {
+    edit entry = @model.entry(subject) else panic("it's waiting")
+    time = @real.backlog.items[subject].timer.deadline
+    expect entry.wait / 2 <= time - entry.started <= entry.wait
+    expect entry.deadline is none or entry.deadline == time
+    entry.deadline = time
+    deadlines.push(time)
+  }
+
+  expect @real.waiting_count() == waiting.size and @real.next_deadline() == deadlines.min()
+}
+
+test "any run of calls gives what the model gives" (seed: u32) {
+  var rng = random.new(seed)
+  settings = Settings {
+    allowed_sends: 1 + rng.below(6),
+    quiet_after: 1 + rng.below(4),
+    item_overhead: u16(rng.below(3)),
+    timer_room: 6 + rng.below(12),
+    first_wait: (1 + rng.below(20)) * 1us,
+    longest_wait: (20 + rng.below(60)) * 1us,
+  }
+
+  var trial = Trial { real: Rumors.new(settings, seed), model: Model { settings } }
+  subject_count = 1 + rng.below(12)
+  for _ in 0..150 { trial.step(edit rng, subject_count) }
 }

@@ -1,0 +1,107 @@
+// A slow, plain version of the rules, which rumors.tests compares with the package. It keeps every
+// subject in one list, in the order that its news came, and shares no logic with the package.
+
+import rumors { Freshness, News, Settings }
+
+pub data Entry {
+  news: News<Int>,
+  allowed_sends: Int,
+  sends: Int = 0,
+  holders: List<Int> = [],
+  speakers: List<Int> = [],
+  started: MonotonicTime,
+  wait: Duration,
+  // Deadlines are random, so the test copies the real one here, and checks that it stays the same.
+  deadline: MonotonicTime? = none,
+}
+
+pub data Model { settings: Settings, entries: List<Entry> = [] }
+
+pub fn Model.entry(self, subject: Int) -> edit Entry? {
+  @entries.first_where(entry => entry.news.subject == subject)
+}
+
+pub fn Model.waiting(self) -> List<Entry> {
+  @entries.filter(entry => {
+    entry.sends < entry.allowed_sends and entry.speakers.size < @settings.quiet_after
+  })
+}
+
+pub fn Model.size_of(self, news: News<Int>) -> Int { news.payload.size + @settings.item_overhead }
+
+// Returns none if the news is refused.
+pub fn Model.queue(
+  edit self,
+  news: News<Int>,
+  now: MonotonicTime,
+  allowed_sends: Int,
+) -> Freshness? {
+  if @entry(news.subject) is some(entry) {
+    if entry.news.version == news.version { return :same }
+    if entry.news.version > news.version { return :older }
+  }
+
+  if @size_of(news) > @settings.timer_room { return none }
+  @forget(news.subject)
+  @entries.push(Entry { news, allowed_sends, started: now, wait: @settings.first_wait })
+  :newer
+}
+
+pub fn Model.hear(edit self, peer: Int, news: News<Int>, now: MonotonicTime) -> Freshness? {
+  freshness = try @queue(news, now, @settings.allowed_sends)
+  for edit entry in @entries {
+    if entry.news.subject == news.subject and entry.news.version == news.version {
+      entry.holders.push(peer)
+      entry.speakers.push_unique(peer)
+    }
+  }
+
+  freshness
+}
+
+pub fn Model.acknowledge(edit self, peer: Int, subject: Int, version: u64) {
+  if edit @entry(subject) is some(entry) and entry.news.version <= version {
+    entry.holders.push(peer)
+  }
+}
+
+pub fn Model.forget(edit self, subject: Int) {
+  @entries.retain(entry => entry.news.subject != subject)
+}
+
+pub fn Model.forget_peer(edit self, peer: Int) {
+  for edit entry in @entries { entry.holders.retain(holder => holder != peer) }
+}
+
+pub fn Model.back_off(edit self, subject: Int, now: MonotonicTime) {
+  edit entry = @entry(subject) else panic("no such subject")
+  entry.wait = min(entry.wait + entry.wait, @settings.longest_wait)
+  entry.started = now
+  entry.deadline = none
+}
+
+// A timer's packet has a lead item, which goes in before the others.
+pub fn Model.pack(
+  edit self,
+  recipient: Int,
+  room: Int,
+  now: MonotonicTime,
+  lead: Int? = none,
+) -> List<News<Int>> {
+  var packet = List<News<Int>>()
+  line = @waiting().sorted_by(entry => {
+    (entry.news.subject != lead, entry.sends, entry.speakers.size, -entry.news.payload.size)
+  })
+
+  for entry in line {
+    fits = packet.sum(news => @size_of(news)) + @size_of(entry.news) <= room
+    if fits and not entry.holders.has(recipient) { packet.push(entry.news) }
+  }
+
+  for news in packet {
+    if edit @entry(news.subject) is some(entry) { entry.sends += 1 }
+    @back_off(news.subject, now)
+  }
+
+  packet
+}
