@@ -12,10 +12,10 @@ pub type Wait = timer.Wait
 
 pub data Settings {
   // How many times an item is sent before it retires.
-  allowed_sends: Count = 8,
+  allowed_sends: Count = 12,
   // An item is suppressed once this many different peers have been heard saying it. The peer that
   // first told you is one of them, so with 1, news from a peer is never passed on.
-  quiet_after: Count = 4,
+  quiet_after: Count = 8,
   // The bytes that your packet format adds to each payload, such as a length in front of it.
   item_overhead: u16 = 0,
   // The room for news in a packet that a timer sends. News that needs more is refused, since it

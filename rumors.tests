@@ -80,7 +80,7 @@ test "smaller items fill the gap that a larger one can't" {
   _ = rumors.pack("ann", 1, start)
   for size in [4, 50, 7, 6] { _ = rumors.queue(news("{size}", 1, size), start) }
   expect subjects(rumors.pack("ann", 12, start)) == "7 4 tiny"
-  expect rumors.sends_left("50") == 8 and rumors.sends_left("6") == 8
+  expect rumors.sends_left("50") == 12 and rumors.sends_left("6") == 12
 }
 
 test "each item's overhead counts against the room" {
@@ -101,7 +101,7 @@ test "an empty payload fits in a full packet, but not in one that's over its lim
 test "news from a peer is passed on to the others, and not back" {
   var rumors = new_rumors(Settings {})
   expect rumors.hear("ann", news("a", 1), start) == :newer
-  expect rumors.pack("ann", 100, start) == [] and rumors.sends_left("a") == 8
+  expect rumors.pack("ann", 100, start) == [] and rumors.sends_left("a") == 12
   expect rumors.pack("bob", 100, start) == [news("a", 1)]
 }
 
@@ -121,7 +121,7 @@ test "it takes different peers to suppress an item, and it stays suppressed" {
     expect rumors.hear(peer, news("a", 1), start) == :same
   }
 
-  expect rumors.sends_left("a") == 8
+  expect rumors.sends_left("a") == 12
 
   for peer in ["cat", "dan"] {
     expect rumors.hear(peer, news("a", 1), start) == :same
@@ -142,7 +142,7 @@ test "a peer that restarts is told again, but counts only once" {
   rumors.forget_peer("ann")
   expect rumors.pack("ann", 100, start) == [news("a", 1)]
   _ = rumors.hear("ann", news("a", 1), start)
-  expect rumors.sends_left("a") == 7
+  expect rumors.sends_left("a") == 11
 }
 
 test "of two items sent equally often, the one that fewer peers have said goes first" {
@@ -215,7 +215,7 @@ test "with nobody to tell, a timer backs off and keeps its sends for a newcomer"
   _ = rumors.hear("ann", news("a", 1), start)
   expect rumors.pack_overdue(["ann"], start + 1s) is none and deadline(rumors) >= start + 2s
   expect rumors.pack_overdue([], start + 3s) is none and deadline(rumors) >= start + 5s
-  expect rumors.sends_left("a") == 8
+  expect rumors.sends_left("a") == 12
   expect rumors.pack_overdue(["ann", "bob"], start + 7s)?.recipient == "bob"
 }
 
