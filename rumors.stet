@@ -54,6 +54,13 @@ pub type Rumors<Subject: Key + Copy + Owned, Peer: Key + Copy + Owned> {
   rng: Rng,
   next_serial: Size = 0,
 }
+  claim every subject, item in @backlog.items { @may_wait(subject, item) }
+  // No call takes a subject back to an older version, unless it's told to forget the subject.
+  claim every pub method except [forget] {
+    every subject, version in old @versions {
+      @version(subject) is some(newest) and newest >= version
+    }
+  }
 
 // Give each member of a group its own seed, or their timers will all run out together.
 pub fn Rumors.new(settings: Settings, seed: i128) -> Rumors<Subject, Peer> {
@@ -84,6 +91,30 @@ pub fn Rumors.queue(
   now: MonotonicTime,
   allowed_sends: Count? = none,
 ) -> Freshness fails TooLarge {
+  spec given = old news
+  spec newest = (old self).version(given.subject)
+  spec is_newer = newest is none or (newest is some(seen) and given.version > seen)
+
+  claim fails == (is_newer and @size_of(given) > @settings.timer_room)
+  claim if succeeds {
+    (result == :newer) == is_newer and (result == :same) == (newest == given.version)
+  }
+
+  // Older, repeated or refused news changes nothing.
+  claim if fails or not is_newer { identical(self, old self) }
+
+  // Newer news is what waits now, with all of its sends, and nobody is taken to have it.
+  claim if succeeds and is_newer {
+    @is_waiting(given)
+      and @sends_left(given.subject) == (allowed_sends else @settings.allowed_sends)
+  }
+
+  claim if succeeds and is_newer {
+    @item(given.subject) is some(item) and item.holders.is_empty() and item.speakers.is_empty()
+  }
+
+  claim @changed_only(given.subject, old self)
+
   freshness = @freshness(news.subject, news.version)
   if freshness != :newer { return freshness }
 
@@ -114,6 +145,43 @@ pub fn Rumors.hear(
   now: MonotonicTime,
   allowed_sends: Count? = none,
 ) -> Freshness fails TooLarge {
+  spec given = old news
+  spec freshness_before = (old self).freshness(given.subject, given.version)
+
+  claim fails == (freshness_before == :newer and @size_of(given) > @settings.timer_room)
+  claim if succeeds { result == freshness_before }
+  claim if fails or result == :older { identical(self, old self) }
+
+  // Newer news waits with all of its sends, unless one peer is enough to suppress it.
+  claim if succeeds and result == :newer {
+    @version(given.subject) == given.version
+      and if @settings.quiet_after == 1 {
+        @sends_left(given.subject) == 0
+      } else {
+        @is_waiting(given)
+          and @sends_left(given.subject) == (allowed_sends else @settings.allowed_sends)
+      }
+  }
+
+  // A repeat suppresses an item just when it's from the last peer needed, and costs it no send.
+  claim if succeeds and result == :same {
+    if (old self).item(given.subject) is some(item) {
+      if not item.speakers.has(peer) and item.speakers.size + 1 >= @settings.quiet_after {
+        @sends_left(given.subject) == 0
+      } else {
+        @sends_left(given.subject) == (old self).sends_left(given.subject)
+      }
+    } else {
+      @sends_left(given.subject) == 0
+    }
+  }
+
+  claim if succeeds and result != :older and @item(given.subject) is some(item) {
+    item.holders.has(peer) and item.speakers.has(peer)
+  }
+
+  claim @changed_only(given.subject, old self)
+
   subject = news.subject
   freshness = @queue(news, now, allowed_sends)
   if freshness != :older { @count_speaker(peer, subject) }
@@ -187,6 +255,8 @@ fn Rumors.send(
   take item: Item<Peer>,
   now: MonotonicTime,
 ) -> News<Subject> {
+  proved require @may_wait(subject, item)
+
   news = News { subject, version: item.version, payload: item.payload }
   item.sends += 1
   if not item.is_finished() { @wait_again(subject, item, now) }
@@ -194,6 +264,8 @@ fn Rumors.send(
 }
 
 fn Rumors.wait_again(edit self, subject: Subject, take item: Item<Peer>, now: MonotonicTime) {
+  proved require @may_wait(subject, item)
+
   item.timer.back_off(@settings.longest_wait, now, edit @rng)
   @backlog.put(subject, item)
 }
@@ -203,4 +275,36 @@ fn Rumors.wait_again(edit self, subject: Subject, take item: Item<Peer>, now: Mo
 pub fn Rumors.forget(edit self, subject: Subject) {
   @versions.swap_remove(subject)
   _ = @backlog.remove(subject)
+}
+
+// The claims above are written in these terms, which are never compiled.
+
+spec fn Rumors.item(self, subject: Subject) -> Item<Peer>? { @backlog.items.get(subject) }
+
+spec fn Rumors.may_wait(self, subject: Subject, item: Item<Peer>) -> Bool {
+  // Only the newest version of a subject is ever waiting.
+  @versions.get(subject) == item.version
+    // It has a send left, and hasn't been said by enough peers to suppress it.
+    and 0 <= item.sends < item.allowed_sends
+    and item.speakers.size < @settings.quiet_after
+    // Its size is right, and it fits in a timer's packet.
+    and item.size == item.payload.size + @settings.item_overhead
+    and item.size <= @settings.timer_room
+}
+
+spec fn Rumors.size_of(self, news: News<Subject>) -> Int {
+  news.payload.size + @settings.item_overhead
+}
+
+spec fn Rumors.is_waiting(self, news: News<Subject>) -> Bool {
+  @item(news.subject) is some(item)
+    and item.version == news.version
+    and item.payload == news.payload
+}
+
+spec fn Rumors.changed_only(self, subject: Subject, before: Rumors<Subject, Peer>) -> Bool {
+  @settings == before.settings and every other: Subject {
+    other == subject
+      or (identical(@item(other), before.item(other)) and @version(other) == before.version(other))
+  }
 }
