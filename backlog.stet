@@ -9,6 +9,20 @@ pub type Backlog<Subject: Key + Copy + Owned, Peer: Key + Copy + Owned> {
   by_rank: SortedMap<Rank, Subject>,
   by_turn: SortedMap<Turn, Subject>,
 }
+  // Each index has every item, under its own key, and nothing else.
+  claim @by_rank.is_valid() and @by_turn.is_valid()
+  claim every subject, item in @items { @by_rank.get(item.rank()) == subject }
+  claim every subject, item in @items { @by_turn.get(item.turn()) == subject }
+  claim every entry in @by_rank.entries() {
+    @items.get(entry.value) is some(item) and item.rank() == entry.key
+  }
+  claim every entry in @by_turn.entries() {
+    @items.get(entry.value) is some(item) and item.turn() == entry.key
+  }
+  claim every _, item in @items { item.serial >= 0 }
+  claim every one, first in @items {
+    every other, second in @items { one == other or first.serial != second.serial }
+  }
 
 pub fn Backlog.new() -> Backlog<Subject, Peer> {
   Backlog { items: Map(), by_rank: SortedMap.new(), by_turn: SortedMap.new() }
@@ -16,6 +30,12 @@ pub fn Backlog.new() -> Backlog<Subject, Peer> {
 
 // Adds an item, in place of any other about the same subject.
 pub fn Backlog.put(edit self, subject: Subject, take item: Item<Peer>) {
+  proved require item.serial >= 0 and every _, other in @items { other.serial != item.serial }
+  claim identical(@items.get(subject), some(old item))
+  claim every other: Subject {
+    other == subject or identical(@items.get(other), (old @items).get(other))
+  }
+
   _ = @remove(subject)
   _ = @by_rank.put(item.rank(), subject)
   _ = @by_turn.put(item.turn(), subject)
@@ -23,6 +43,11 @@ pub fn Backlog.put(edit self, subject: Subject, take item: Item<Peer>) {
 }
 
 pub fn Backlog.remove(edit self, subject: Subject) -> Item<Peer>? {
+  claim identical(result, (old @items).get(subject)) and not @items.has(subject)
+  claim every other: Subject {
+    other == subject or identical(@items.get(other), (old @items).get(other))
+  }
+
   item = try @items.swap_remove(subject)
   _ = @by_rank.remove(item.rank())
   _ = @by_turn.remove(item.turn())
@@ -30,7 +55,15 @@ pub fn Backlog.remove(edit self, subject: Subject) -> Item<Peer>? {
 }
 
 // Returns the subject whose timer runs out first.
-pub fn Backlog.next_turn(self) -> Subject? { @by_turn.first()?.value }
+pub fn Backlog.next_turn(self) -> Subject? {
+  claim (result is none) == @items.is_empty()
+  claim if result is some(subject) {
+    @items.get(subject) is some(first)
+      and every _, item in @items { first.timer.deadline <= item.timer.deadline }
+  }
+
+  @by_turn.first()?.value
+}
 
 // Notes that a peer has this version, which is as good as having any before it.
 pub fn Backlog.add_holder(edit self, peer: Peer, subject: Subject, version: u64) {
@@ -44,10 +77,50 @@ pub fn Backlog.remove_holder(edit self, peer: Peer) {
 // Goes through the items by rank, and chooses each that the recipient isn't known to have and that
 // fits in the room that's still left.
 pub fn Backlog.choose(self, recipient: Peer, room: Int) -> List<Subject> {
+  claim every subject in result {
+    @items.get(subject) is some(item) and not item.holders.has(recipient)
+  }
+
+  claim result.sum(subject => @size_of(subject)) <= max(room, 0)
+  claim every j in 0..result.size {
+    every i in 0..j { @items[result[i]].rank() < @items[result[j]].rank() }
+  }
+
+  claim every subject, item in @items {
+    result.has(subject)
+      or item.holders.has(recipient)
+      or @size_sent_at_most(item.sends, result) + item.size > room
+  }
+
   if room < 0 { return [] }
 
   var chosen = List<Subject>(), room_left = room, rest = @by_rank.iter()
   while rest.next() is some(entry) {
+    invariant rest.is_valid() and not rest.is_reversed()
+    invariant every left in rest.entries() {
+      @items.get(left.value) is some(item) and item.rank() == left.key
+    }
+
+    invariant 0 <= room_left and room_left == room - chosen.sum(subject => @size_of(subject))
+    invariant every subject in chosen {
+      @items.get(subject) is some(item) and not item.holders.has(recipient)
+    }
+
+    invariant every subject in chosen {
+      every left in rest.entries() { @items[subject].rank() < left.key }
+    }
+
+    invariant every j in 0..chosen.size {
+      every i in 0..j { @items[chosen[i]].rank() < @items[chosen[j]].rank() }
+    }
+
+    invariant every subject, item in @items {
+      chosen.has(subject)
+        or item.holders.has(recipient)
+        or @size_sent_at_most(item.sends, chosen) + item.size > room
+        or any left in rest.entries() { left.key == item.rank() }
+    }
+
     item = @items[entry.value]
     if item.size > room_left {
       // Skipping all that are too large keeps a nearly full packet from visiting every item.
@@ -59,4 +132,15 @@ pub fn Backlog.choose(self, recipient: Peer, room: Int) -> List<Subject> {
   }
 
   chosen
+}
+
+pub spec fn Backlog.size_of(self, subject: Subject) -> Int { @items.get(subject)?.size else 0 }
+
+// The room that's taken by those of the chosen items that have been sent at most this often.
+pub spec fn Backlog.size_sent_at_most(self, sends: Int, chosen: [Subject]) -> Int {
+  chosen.sum(subject => if @items.get(subject) is some(item) and item.sends <= sends {
+    item.size
+  } else {
+    0
+  })
 }

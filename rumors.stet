@@ -214,8 +214,21 @@ pub fn Rumors.pack(
   room: Int,
   now: MonotonicTime,
 ) -> List<News<Subject>> {
+  claim (old self).size_of_all(result) <= max(room, 0)
+  claim (old self).may_send(result, recipient)
+  claim @counted(result, old self)
+  claim (old self).favors_least_sent(result, recipient, room)
+
+  spec before = self
+  chosen = @backlog.choose(recipient, room)
   var packed = List<News<Subject>>()
-  for subject in @backlog.choose(recipient, room) {
+  for at, subject in chosen {
+    invariant packed.size == at and packed.map(news => news.subject) == chosen[..at]
+    invariant before.size_of_all(packed) == chosen[..at].sum(each => before.backlog.size_of(each))
+    invariant every i in at..chosen.size { identical(@item(chosen[i]), before.item(chosen[i])) }
+    invariant before.may_send(packed, recipient)
+    invariant @counted(packed, before)
+
     item = @backlog.remove(subject) else panic("a chosen item is waiting")
     packed.push(@send(subject, item, now))
   }
@@ -233,19 +246,83 @@ pub fn Rumors.next_deadline(self) -> MonotonicTime? {
 // returns none. The recipient is chosen at random from the peers that aren't known to have the
 // item, and other news rides along. If there's no such peer, the timer just backs off.
 pub fn Rumors.pack_overdue(edit self, peers: [Peer], now: MonotonicTime) -> Packet<Subject, Peer>? {
-  loop {
-    subject = try @backlog.next_turn()
-    if not @backlog.items[subject].timer.has_run_out(now) { return none }
+  claim if result is some(packet) { (old self).size_of_all(packet.news) <= @settings.timer_room }
 
-    // The item stays out of the backlog for now, so that it can't also ride along with itself.
-    item = @backlog.remove(subject) else panic("an item with a turn is waiting")
-    if @rng.choice(peers.filter(peer => not item.holders.has(peer))) is some(recipient) {
-      riders = @pack(recipient, @settings.timer_room - item.size, now)
-      return Packet { recipient, news: [@send(subject, item, now)] + riders }
+  claim if result is some(packet) {
+    peers.has(packet.recipient) and (old self).may_send(packet.news, packet.recipient)
+  }
+
+  claim if result is some(packet) {
+    @counted(packet.news, old self)
+  } else {
+    @counted([], old self)
+  }
+
+  // It sends nothing until a timer has run out.
+  claim if result is some(packet) {
+    packet.news.first() is some(lead)
+      and (old self).item(lead.subject) is some(item)
+      and item.timer.deadline <= now
+  }
+
+  // It returns none only if each overdue item is known to all the peers.
+  claim if result is none {
+    every _, item in old @backlog.items {
+      if item.timer.has_run_out(now) { peers.all(peer => item.holders.has(peer)) }
+    }
+  }
+
+  spec before = self
+  loop {
+    invariant @counted([], before)
+    invariant every subject, item in @backlog.items {
+      before.item(subject) is some(was)
+        and (item.timer == was.timer
+          or (not item.timer.has_run_out(now) and peers.all(peer => was.holders.has(peer))))
     }
 
-    @wait_again(subject, item, now)
+    invariant every subject, _ in before.backlog.items { @backlog.items.has(subject) }
+
+    subject = try @backlog.next_turn()
+    item = @backlog.items[subject]
+    if not item.timer.has_run_out(now) { return none }
+    if @rng.choice(peers.filter(peer => not item.holders.has(peer))) is some(recipient) {
+      return Packet { recipient, news: @pack_with_lead(subject, recipient, now) }
+    }
+
+    @put_off(subject, now)
   }
+}
+
+// Packs an overdue item, and then whatever can ride along with it.
+fn Rumors.pack_with_lead(
+  edit self,
+  subject: Subject,
+  recipient: Peer,
+  now: MonotonicTime,
+) -> List<News<Subject>> {
+  proved require @item(subject) is some(item) and not item.holders.has(recipient)
+  claim result.first() is some(first) and first.subject == subject
+  claim (old self).size_of_all(result) <= @settings.timer_room
+  claim (old self).may_send(result, recipient)
+  claim @counted(result, old self)
+
+  // The lead stays out of the backlog for now, so that it can't also ride along with itself.
+  spec before = self
+  lead = @backlog.remove(subject) else panic("the lead is waiting")
+  riders = @pack(recipient, @settings.timer_room - lead.size, now)
+  prove every other, _ in @backlog.items { other != subject and before.backlog.items.has(other) }
+  [@send(subject, lead, now)] + riders
+}
+
+// Starts an item's timer again without sending it.
+fn Rumors.put_off(edit self, subject: Subject, now: MonotonicTime) {
+  proved require @backlog.items.has(subject)
+  claim @counted([], old self) and @changed_only(subject, old self)
+  claim @item(subject) is some(item) and not item.timer.has_run_out(now)
+
+  item = @backlog.remove(subject) else panic("only a waiting item has a timer")
+  @wait_again(subject, item, now)
 }
 
 // Counts one send of an item that has been taken out, and puts it back unless that was its last.
@@ -255,7 +332,18 @@ fn Rumors.send(
   take item: Item<Peer>,
   now: MonotonicTime,
 ) -> News<Subject> {
-  proved require @may_wait(subject, item)
+  proved require @may_wait(subject, item) and @is_taken_out(subject, item)
+  claim result.subject == subject
+    and result.version == old item.version
+    and result.payload == old item.payload
+  claim @sends_left(subject) == (old item).sends_left() - 1
+  claim if @item(subject) is some(back) {
+    identical(back, Item { ..old item, sends: back.sends, timer: back.timer })
+  }
+
+  claim @changed_only(subject, old self)
+    and identical(@versions, old @versions)
+    and @next_serial == old @next_serial
 
   news = News { subject, version: item.version, payload: item.payload }
   item.sends += 1
@@ -264,7 +352,13 @@ fn Rumors.send(
 }
 
 fn Rumors.wait_again(edit self, subject: Subject, take item: Item<Peer>, now: MonotonicTime) {
-  proved require @may_wait(subject, item)
+  proved require @may_wait(subject, item) and @is_taken_out(subject, item)
+  claim @item(subject) is some(back)
+    and identical(back, Item { ..old item, timer: back.timer })
+    and not back.timer.has_run_out(now)
+  claim @changed_only(subject, old self)
+    and identical(@versions, old @versions)
+    and @next_serial == old @next_serial
 
   item.timer.back_off(@settings.longest_wait, now, edit @rng)
   @backlog.put(subject, item)
@@ -290,6 +384,12 @@ spec fn Rumors.may_wait(self, subject: Subject, item: Item<Peer>) -> Bool {
     // Its size is right, and it fits in a timer's packet.
     and item.size == item.payload.size + @settings.item_overhead
     and item.size <= @settings.timer_room
+    and 0 <= item.serial < @next_serial
+}
+
+spec fn Rumors.is_taken_out(self, subject: Subject, item: Item<Peer>) -> Bool {
+  not @backlog.items.has(subject)
+    and every _, other in @backlog.items { other.serial != item.serial }
 }
 
 spec fn Rumors.size_of(self, news: News<Subject>) -> Int {
@@ -300,6 +400,53 @@ spec fn Rumors.is_waiting(self, news: News<Subject>) -> Bool {
   @item(news.subject) is some(item)
     and item.version == news.version
     and item.payload == news.payload
+}
+
+spec fn Rumors.size_of_all(self, packet: [News<Subject>]) -> Int {
+  packet.sum(news => @size_of(news))
+}
+
+// The packet has only news that's waiting and that the recipient isn't known to have, and none
+// twice.
+spec fn Rumors.may_send(self, packet: [News<Subject>], recipient: Peer) -> Bool {
+  (every news in packet {
+    @is_waiting(news) and @item(news.subject) is some(item) and not item.holders.has(recipient)
+  })
+    and every j in 0..packet.size {
+      every i in 0..j { packet[i].subject != packet[j].subject }
+    }
+}
+
+// Each item in the packet has one send fewer than before, and every other has just as many. Apart
+// from that, only timers have changed.
+spec fn Rumors.counted(self, packet: [News<Subject>], before: Rumors<Subject, Peer>) -> Bool {
+  @settings == before.settings
+    and identical(@versions, before.versions)
+    and @next_serial == before.next_serial
+    and (every subject: Subject {
+      @sends_left(subject)
+        == before.sends_left(subject)
+          - (if packet.any(news => news.subject == subject) { 1 } else { 0 })
+    })
+    and every subject, item in @backlog.items {
+      before.item(subject) is some(was)
+        and identical(item, Item { ..was, sends: item.sends, timer: item.timer })
+    }
+}
+
+// An item that the recipient may lack is left out only if it doesn't fit beside the packet's items
+// that had been sent no more often than it.
+spec fn Rumors.favors_least_sent(
+  self,
+  packet: [News<Subject>],
+  recipient: Peer,
+  room: Int,
+) -> Bool {
+  every subject, item in @backlog.items {
+    packet.any(news => news.subject == subject)
+      or item.holders.has(recipient)
+      or item.size + @backlog.size_sent_at_most(item.sends, packet.map(news => news.subject)) > room
+  }
 }
 
 spec fn Rumors.changed_only(self, subject: Subject, before: Rumors<Subject, Peer>) -> Bool {

@@ -9,12 +9,20 @@ pub type Timer { pub readonly wait: Wait, pub readonly deadline: MonotonicTime }
 // The deadline falls at random in the second half of the wait. Peers that heard the same news at
 // once then speak in turn, and the first can suppress the rest.
 pub fn Timer.start(wait: Wait, now: MonotonicTime, edit rng: Rng) -> Timer {
+  claim result.wait == wait
+  claim now + wait / 2 <= result.deadline <= now + wait
+  claim not result.has_run_out(now)
+
   early = rng.below(wait.micros() / 2 + 1) * 1us
   Timer { wait, deadline: now + (wait - early) }
 }
 
 // Starts again from now, with twice the wait.
 pub fn Timer.back_off(edit self, longest_wait: Wait, now: MonotonicTime, edit rng: Rng) {
+  claim @wait.micros() == min(2 * old @wait.micros(), longest_wait.micros())
+  claim now + @wait / 2 <= @deadline <= now + @wait
+  claim not @has_run_out(now)
+
   self = Timer.start(min(@wait * 2, longest_wait), now, edit rng)
 }
 
