@@ -3,6 +3,7 @@
 import ./timer { Timer }
 
 pub type Count = Int where it >= 1
+pub type Sends = Int where it >= 0
 
 // The item with the lowest rank gets the first ride. A rank is its sends, the number of peers who
 // have said it, its size negated, and its serial number.
@@ -20,7 +21,7 @@ pub data Item<Peer: Key + Copy + Owned> {
   size: Size,
   allowed_sends: Count,
   timer: Timer,
-  sends: Int = 0,
+  sends: Sends = 0,
   // The peers that are known to have it.
   holders: Set<Peer> = Set(),
   // The peers that have been heard saying it. One that restarts is no longer a holder, but stays

@@ -2,6 +2,8 @@
 
 pub module
 
+must only panic explicitly
+
 import random { Rng }
 import ./backlog { Backlog }
 import ./item { Item }
@@ -64,6 +66,8 @@ pub type Rumors<Subject: Key + Copy + Owned, Peer: Key + Copy + Owned> {
 
 // Give each member of a group its own seed, or their timers will all run out together.
 pub fn Rumors.new(settings: Settings, seed: i128) -> Rumors<Subject, Peer> {
+  claim result.settings == settings and result.versions.is_empty() and result.waiting_count() == 0
+
   Rumors { settings, versions: Map(), backlog: Backlog.new(), rng: random.new(seed) }
 }
 
@@ -79,6 +83,9 @@ pub fn Rumors.sends_left(self, subject: Subject) -> Int {
 }
 
 pub fn Rumors.freshness(self, subject: Subject, version: u64) -> Freshness {
+  claim (result == :same) == (@version(subject) == version)
+  claim (result == :older) == (@version(subject) is some(seen) and version < seen)
+
   newest = @version(subject) else return :newer
   if version > newest { :newer } else if version == newest { :same } else { :older }
 }
@@ -199,11 +206,23 @@ fn Rumors.count_speaker(edit self, peer: Peer, subject: Subject) {
 // waiting item, unless that's newer. This doesn't count toward quiet_after, since the peer may not
 // have told anyone.
 pub fn Rumors.acknowledge(edit self, peer: Peer, subject: Subject, version: u64) {
+  claim if @item(subject) is some(item) {
+    (old self).item(subject) is some(was)
+      and item.holders.has(peer) == (was.holders.has(peer) or version >= item.version)
+  }
+
+  claim @changed_only_holder(peer, old self) and @changed_only(subject, old self)
+
   @backlog.add_holder(peer, subject, version)
 }
 
 // Forgets what a peer is known to have. Call it when the peer restarts.
-pub fn Rumors.forget_peer(edit self, peer: Peer) { @backlog.remove_holder(peer) }
+pub fn Rumors.forget_peer(edit self, peer: Peer) {
+  claim every _, item in @backlog.items { not item.holders.has(peer) }
+  claim @changed_only_holder(peer, old self)
+
+  @backlog.remove_holder(peer)
+}
 
 // Returns the news to attach to a packet that has this many bytes to spare, and counts it as sent.
 // The least repeated items go first. One that doesn't fit, or that the recipient is known to have,
@@ -239,6 +258,12 @@ pub fn Rumors.pack(
 // Returns when to call pack_overdue next, or none if nothing is waiting. Ask again after any
 // change.
 pub fn Rumors.next_deadline(self) -> MonotonicTime? {
+  claim (result is none) == (@waiting_count() == 0)
+  claim if result is some(time) {
+    (any _, item in @backlog.items { item.timer.deadline == time })
+      and every _, item in @backlog.items { time <= item.timer.deadline }
+  }
+
   @backlog.items[try @backlog.next_turn()].timer.deadline
 }
 
@@ -274,6 +299,7 @@ pub fn Rumors.pack_overdue(edit self, peers: [Peer], now: MonotonicTime) -> Pack
 
   spec before = self
   loop {
+    decreases @backlog.items.values().count(item => item.timer.has_run_out(now))
     invariant @counted([], before)
     invariant every subject, item in @backlog.items {
       before.item(subject) is some(was)
@@ -367,6 +393,8 @@ fn Rumors.wait_again(edit self, subject: Subject, take item: Item<Peer>, now: Mo
 // Drops all that's held about a subject, including any waiting item. Its version goes too, so wait
 // until old news about it has died out, or that will be taken for new.
 pub fn Rumors.forget(edit self, subject: Subject) {
+  claim @version(subject) is none and @changed_only(subject, old self)
+
   @versions.swap_remove(subject)
   _ = @backlog.remove(subject)
 }
@@ -379,7 +407,7 @@ spec fn Rumors.may_wait(self, subject: Subject, item: Item<Peer>) -> Bool {
   // Only the newest version of a subject is ever waiting.
   @versions.get(subject) == item.version
     // It has a send left, and hasn't been said by enough peers to suppress it.
-    and 0 <= item.sends < item.allowed_sends
+    and item.sends < item.allowed_sends
     and item.speakers.size < @settings.quiet_after
     // Its size is right, and it fits in a timer's packet.
     and item.size == item.payload.size + @settings.item_overhead
@@ -447,6 +475,23 @@ spec fn Rumors.favors_least_sent(
       or item.holders.has(recipient)
       or item.size + @backlog.size_sent_at_most(item.sends, packet.map(news => news.subject)) > room
   }
+}
+
+// The same items are waiting, and all that's changed is whether this peer is known to have them.
+spec fn Rumors.changed_only_holder(self, peer: Peer, before: Rumors<Subject, Peer>) -> Bool {
+  @settings == before.settings
+    and identical(@versions, before.versions)
+    and every subject: Subject {
+      if @item(subject) is some(item) {
+        before.item(subject) is some(was)
+          and identical(item, Item { ..was, holders: item.holders })
+          and every other: Peer {
+            other == peer or item.holders.has(other) == was.holders.has(other)
+          }
+      } else {
+        before.item(subject) is none
+      }
+    }
 }
 
 spec fn Rumors.changed_only(self, subject: Subject, before: Rumors<Subject, Peer>) -> Bool {
