@@ -1,0 +1,54 @@
+// This file is only here for its proof, which is about a whole run of calls. It also has the
+// package's other claims proved for subjects and peers that are Text.
+
+import ./rumors { News, Rumors }
+
+pub type Call =
+  | queue(News<Text>)
+  | hear(Text, News<Text>)
+  | acknowledge(Text, Text, u64)
+  | pack(Text, Int)
+  | pack_overdue(List<Text>)
+  | forget_peer(Text)
+  | forget(Text)
+
+// Makes the calls, and returns how many packets carried news about a subject. It leaves out calls
+// that could replace, suppress or forget that news.
+pub fn count_sends(
+  edit rumors: Rumors<Text, Text>,
+  subject: Text,
+  calls: [(MonotonicTime, Call)],
+) -> Int {
+  // So the item is never sent more than it's allowed, and it waits until it has had every send.
+  claim result + rumors.sends_left(subject) == (old rumors).sends_left(subject)
+
+  var sends = 0
+  for (now, call) in calls {
+    invariant sends + rumors.sends_left(subject) == (old rumors).sends_left(subject)
+
+    match call {
+      :queue(news) => if news.subject != subject
+          or rumors.freshness(subject, news.version) != :newer {
+        _ = rumors.queue(news, now) catch _ { continue }
+      }
+      :hear(peer, news) => if news.subject != subject
+          or rumors.freshness(subject, news.version) == :older {
+        _ = rumors.hear(peer, news, now) catch _ { continue }
+      }
+      :acknowledge(peer, about, version) => rumors.acknowledge(peer, about, version)
+      :pack(peer, room) => if carries(rumors.pack(peer, room, now), subject) { sends += 1 }
+      :pack_overdue(peers) => if rumors.pack_overdue(peers, now) is some(packet)
+          and carries(packet.news, subject) {
+        sends += 1
+      }
+      :forget_peer(peer) => rumors.forget_peer(peer)
+      :forget(other) => if other != subject { rumors.forget(other) }
+    }
+  }
+
+  sends
+}
+
+fn carries(packet: [News<Text>], subject: Text) -> Bool {
+  packet.any(news => news.subject == subject)
+}
