@@ -36,6 +36,10 @@ pub fn Backlog.put(edit self, subject: Subject, take item: Item<Peer>) {
     other == subject or identical(@items.get(other), (old @items).get(other))
   }
 
+  claim every now: MonotonicTime {
+    (old item).timer.has_run_out(now) or @overdue_count(now) <= (old self).overdue_count(now)
+  }
+
   _ = @remove(subject)
   _ = @by_rank.put(item.rank(), subject)
   _ = @by_turn.put(item.turn(), subject)
@@ -46,6 +50,12 @@ pub fn Backlog.remove(edit self, subject: Subject) -> Item<Peer>? {
   claim identical(result, (old @items).get(subject)) and not @items.has(subject)
   claim every other: Subject {
     other == subject or identical(@items.get(other), (old @items).get(other))
+  }
+
+  claim every now: MonotonicTime {
+    @overdue_count(now)
+      == (old self).overdue_count(now)
+        - (if result is some(item) and item.timer.has_run_out(now) { 1 } else { 0 })
   }
 
   item = try @items.swap_remove(subject)
@@ -77,6 +87,7 @@ pub fn Backlog.remove_holder(edit self, peer: Peer) {
 // Goes through the items by rank, and chooses each that the recipient isn't known to have and that
 // fits in the room that's still left.
 pub fn Backlog.choose(self, recipient: Peer, room: Int) -> List<Subject> {
+  claim terminates
   claim every subject in result {
     @items.get(subject) is some(item) and not item.holders.has(recipient)
   }
@@ -96,6 +107,7 @@ pub fn Backlog.choose(self, recipient: Peer, room: Int) -> List<Subject> {
 
   var chosen = List<Subject>(), room_left = room, rest = @by_rank.iter()
   while rest.next() is some(entry) {
+    decreases rest.entries().size
     invariant rest.is_valid() and not rest.is_reversed()
     invariant every left in rest.entries() {
       @items.get(left.value) is some(item) and item.rank() == left.key
@@ -124,7 +136,9 @@ pub fn Backlog.choose(self, recipient: Peer, room: Int) -> List<Subject> {
     item = @items[entry.value]
     if item.size > room_left {
       // Skipping all that are too large keeps a nearly full packet from visiting every item.
+      spec unvisited = rest.entries().size
       rest = rest.at_least(first_to_fit(entry.key, room_left))
+      prove rest.entries().size <= unvisited
     } else if not item.holders.has(recipient) {
       chosen.push(entry.value)
       room_left -= item.size
@@ -132,6 +146,10 @@ pub fn Backlog.choose(self, recipient: Peer, room: Int) -> List<Subject> {
   }
 
   chosen
+}
+
+pub spec fn Backlog.overdue_count(self, now: MonotonicTime) -> Int {
+  @items.entry_list().count(entry => entry.value.timer.has_run_out(now))
 }
 
 pub spec fn Backlog.size_of(self, subject: Subject) -> Int { @items.get(subject)?.size else 0 }

@@ -183,6 +183,21 @@ pub fn Rumors.hear(
     }
   }
 
+  // The peer is the only one added to those who have said it, and a repeat changes nothing else.
+  claim if succeeds and result == :newer and @item(given.subject) is some(item) {
+    item.speakers.size == 1 and item.holders.size == 1
+  }
+
+  claim if succeeds and result == :same and @item(given.subject) is some(item) {
+    (old self).item(given.subject) is some(was)
+      and identical(item, Item { ..was, holders: item.holders, speakers: item.speakers })
+      and every other: Peer {
+        other == peer
+          or (item.speakers.has(other) == was.speakers.has(other)
+            and item.holders.has(other) == was.holders.has(other))
+      }
+  }
+
   claim if succeeds and result != :older and @item(given.subject) is some(item) {
     item.holders.has(peer) and item.speakers.has(peer)
   }
@@ -271,6 +286,7 @@ pub fn Rumors.next_deadline(self) -> MonotonicTime? {
 // returns none. The recipient is chosen at random from the peers that aren't known to have the
 // item, and other news rides along. If there's no such peer, the timer just backs off.
 pub fn Rumors.pack_overdue(edit self, peers: [Peer], now: MonotonicTime) -> Packet<Subject, Peer>? {
+  claim terminates
   claim if result is some(packet) { (old self).size_of_all(packet.news) <= @settings.timer_room }
 
   claim if result is some(packet) {
@@ -299,7 +315,7 @@ pub fn Rumors.pack_overdue(edit self, peers: [Peer], now: MonotonicTime) -> Pack
 
   spec before = self
   loop {
-    decreases @backlog.items.values().count(item => item.timer.has_run_out(now))
+    decreases @backlog.overdue_count(now)
     invariant @counted([], before)
     invariant every subject, item in @backlog.items {
       before.item(subject) is some(was)
@@ -346,6 +362,9 @@ fn Rumors.put_off(edit self, subject: Subject, now: MonotonicTime) {
   proved require @backlog.items.has(subject)
   claim @counted([], old self) and @changed_only(subject, old self)
   claim @item(subject) is some(item) and not item.timer.has_run_out(now)
+  claim if (old @backlog).items[subject].timer.has_run_out(now) {
+    @backlog.overdue_count(now) < (old @backlog).overdue_count(now)
+  }
 
   item = @backlog.remove(subject) else panic("only a waiting item has a timer")
   @wait_again(subject, item, now)
@@ -385,6 +404,8 @@ fn Rumors.wait_again(edit self, subject: Subject, take item: Item<Peer>, now: Mo
   claim @changed_only(subject, old self)
     and identical(@versions, old @versions)
     and @next_serial == old @next_serial
+
+  claim @backlog.overdue_count(now) <= (old @backlog).overdue_count(now)
 
   item.timer.back_off(@settings.longest_wait, now, edit @rng)
   @backlog.put(subject, item)
