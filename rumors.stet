@@ -309,7 +309,9 @@ pub fn Rumors.pack_overdue(edit self, peers: [Peer], now: MonotonicTime) -> Pack
   // It returns none only if each overdue item is known to all the peers.
   claim if result is none {
     every _, item in old @backlog.items {
-      if item.timer.has_run_out(now) { peers.all(peer => item.holders.has(peer)) }
+      if item.timer.deadline <= now and item.timer.deadline < MonotonicTime.distant_future() {
+        peers.all(peer => item.holders.has(peer))
+      }
     }
   }
 
@@ -354,7 +356,22 @@ fn Rumors.pack_with_lead(
   lead = @backlog.remove(subject) else panic("the lead is waiting")
   riders = @pack(recipient, @settings.timer_room - lead.size, now)
   prove every other, _ in @backlog.items { other != subject and before.backlog.items.has(other) }
-  [@send(subject, lead, now)] + riders
+  spec rode = riders
+  packed = [@send(subject, lead, now)] + riders
+
+  // The proof is much quicker and steadier with these steps.
+  prove every other: Subject {
+    packed.any(news => news.subject == other)
+      == (other == subject or rode.any(news => news.subject == other))
+  }
+
+  prove every other: Subject {
+    other == subject
+      or @sends_left(other)
+        == before.sends_left(other) - (if rode.any(news => news.subject == other) { 1 } else { 0 })
+  }
+
+  packed
 }
 
 // Starts an item's timer again without sending it.
