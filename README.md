@@ -58,7 +58,7 @@ demo/member.stet is a whole member of a group, with a packet format, to start fr
 - **Each subject's version is kept until you `forget` it,** so that an echo can't restart a rumor. So is an item that all your peers have, if they're too few to suppress it. Its timer keeps running, and sends nothing.
 - **It believes what it's told.** Check who sent a packet before you call `hear`.
 
-With 100,000 items waiting, hearing or sending one takes about 2 µs. Packing also steps over the items that the recipient has, which takes about 7 ms if it has all of them.
+With 100,000 items waiting, hearing or sending one takes about 2 µs. Packing also steps over the items that the recipient has, which takes about 10 ms if it has all of them.
 
 ## What's proved
 - Newer news replaces older and starts with all of its sends. Older, repeated or refused news displaces nothing, and a subject's version never goes down unless you `forget` it.
