@@ -67,6 +67,7 @@ pub type Rumors<Subject: Key + Copy + Owned, Peer: Key + Copy + Owned> {
 // Give each member of a group its own seed, or their timers will all run out together.
 pub fn Rumors.new(settings: Settings, seed: i128) -> Rumors<Subject, Peer> {
   claim result.settings == settings and result.versions.is_empty() and result.waiting_count() == 0
+  claim identical(result.rng, random.new(seed))
 
   Rumors { settings, versions: Map(), backlog: Backlog.new(), rng: random.new(seed) }
 }

@@ -170,6 +170,43 @@ test "an item with no ride is sent by its timer, at ever longer waits" {
   expect rumors.next_deadline() is none
 }
 
+// Returns when each of an item's timers ran out, and whom it told.
+fn timer_history(seed: Int) -> List<(MonotonicTime, Text)> {
+  var rumors = Rumors<Text, Text>.new(Settings {}, seed), history = List<(MonotonicTime, Text)>()
+  _ = rumors.queue(news("a", 1), start)
+  while rumors.next_deadline() is some(now) {
+    packet = rumors.pack_overdue(["ann", "bob", "cat"], now) else panic("a timer has run out")
+    history.push((now, packet.recipient))
+  }
+
+  history
+}
+
+test "the same seed gives the same run" (seed: Int) {
+  expect timer_history(seed) == timer_history(seed)
+}
+
+test "members with their own seeds don't speak together, or all to one peer" {
+  histories = List.filled_by(30, seed => timer_history(seed))
+  for send in 0..Settings {}.allowed_sends {
+    expect Set.of(histories.map(history => history[send].0)).size == 30
+    expect Set.of(histories.map(history => history[send].1)).size == 3
+  }
+}
+
+test "each timer that a member starts gets a new random deadline" {
+  var rumors = new_rumors(Settings { first_wait: 1h, longest_wait: 1h })
+  var deadlines = Set<MonotonicTime>()
+  for version in 0..20 {
+    _ = rumors.queue(news("a", u64(version)), start)
+    deadlines.add(deadline(rumors))
+    _ = rumors.pack("ann", 100, start)
+    deadlines.add(deadline(rumors))
+  }
+
+  expect deadlines.size == 40
+}
+
 test "a ride puts the timer off, and newer news starts it afresh" {
   var rumors = new_rumors(Settings {})
   _ = rumors.queue(news("a", 1), start)
