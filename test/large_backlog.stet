@@ -1,20 +1,32 @@
-// Times each kind of call on a large backlog, and checks that no send is lost or added.
+// Times each kind of call on a large backlog. It fails if a send is lost or added, or if an item
+// costs far more there than in a small backlog.
 
 import random
 import rumors { News, Rumors, Settings }
 
-const item_count = 100_000
+const small_count = 100
+const large_count = 100_000
+
+// A call that visited every item would be up to 1,000 times slower in the large backlog. Missing
+// the cache makes it a few times slower, and the rest allows for a busy machine.
+const max_slowdown = 100
+
+// This one does visit every item, so it's only timed.
+const full_visit = "pack 100 times for a peer that has them all"
+
 const settings = Settings { allowed_sends: 4 }
 const start = MonotonicTime.distant_past()
 
-fn timed(label: Str, work: fn()) {
+type Times = Map<Text, Duration>
+
+fn timed(work: fn()) -> Duration {
   began = Clock.monotonic()
   work()
-  Console.print("{label}: {(Clock.monotonic() - began).ms()} ms")
+  Clock.monotonic() - began
 }
 
 // The sizes vary, so most packets end with a gap that few items fit, or none.
-fn fill(edit rumors: Rumors<Int, Int>, version: u64) {
+fn fill(edit rumors: Rumors<Int, Int>, item_count: Size, version: u64) {
   var rng = random.new(version)
   for subject in 0..item_count {
     news = News { subject, version, payload: List.filled(rng.between(20, 200), u8(0)) }
@@ -27,30 +39,54 @@ fn count_sends(edit sends: [Int], packet: [News<Int>]) {
   for news in packet { sends[news.subject] += 1 }
 }
 
-fn main() {
+// A run takes a few seconds. This stops one that would take many minutes to fail.
+fn check_patience(began: MonotonicTime) {
+  if Clock.monotonic() - began > 2m { panic("it takes too long to send the items") }
+}
+
+fn time_calls(item_count: Size) -> Times {
+  began = Clock.monotonic()
   var rumors = Rumors<Int, Int>.new(settings, 1), sends = List.filled(item_count, 0)
-  timed("hear {item_count} items", () => fill(edit rumors, 1))
-  timed("replace them", () => fill(edit rumors, 2))
-  timed("pack 100 times for a peer that has them all", () => {
+  var times: Times = Map()
+  times["hear the items"] = timed(() => fill(edit rumors, item_count, 1))
+  times["replace them"] = timed(() => fill(edit rumors, item_count, 2))
+  times[full_visit] = timed(() => {
     for _ in 0..100 {
       count_sends(edit sends, rumors.pack(0, settings.timer_room, start))
     }
   })
 
-  timed("send each {settings.allowed_sends} times on rides", () => {
+  times["send each {settings.allowed_sends} times on rides"] = timed(() => {
     while rumors.waiting_count() > 0 {
       count_sends(edit sends, rumors.pack(1, settings.timer_room, start))
+      check_patience(began)
     }
   })
 
-  fill(edit rumors, 3)
+  fill(edit rumors, item_count, 3)
   peers = List.filled_by(100, peer => peer)
-  timed("send each {settings.allowed_sends} times by timers", () => {
+  times["send each {settings.allowed_sends} times by timers"] = timed(() => {
     while rumors.next_deadline() is some(now) {
       if rumors.pack_overdue(peers, now) is some(packet) { count_sends(edit sends, packet.news) }
+      check_patience(began)
     }
   })
 
   if sends.any(count => count != 2 * settings.allowed_sends) { panic("a count is wrong") }
+  times
+}
+
+fn main() {
+  small_times = time_calls(small_count)
+  Console.print("With {large_count} items:")
+  for label, time in time_calls(large_count) {
+    slowdown =
+      time.float_seconds() / small_times[label].float_seconds() / F64(large_count / small_count)
+    Console.print("  {label}: {time.ms()} ms, or {slowdown.to_fixed(1)} times as long for each")
+    if label != full_visit and slowdown > F64(max_slowdown) {
+      panic("it takes too long to {label}")
+    }
+  }
+
   Console.print("Every item was sent exactly as often as allowed.")
 }

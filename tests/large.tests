@@ -1,0 +1,52 @@
+// Makes many calls on a large backlog. Each test takes under a second while a call visits only a
+// few items, and minutes if it visits them all. So if one runs out of time, don't give it more.
+
+import rumors { News, Rumors, Settings }
+
+const item_count = 100_000
+const start = MonotonicTime.distant_past()
+
+fn news(subject: Int, size: Size) -> News<Int> {
+  News { subject, version: 1, payload: List.filled(size, u8(0)) }
+}
+
+// Its items take from 20 to 39 bytes.
+fn large_backlog() -> Rumors<Int, Int> {
+  var rumors = Rumors<Int, Int>.new(Settings { allowed_sends: 2 * item_count }, 1)
+  for subject in 0..item_count {
+    _ = rumors.queue(news(subject, 20 + subject % 20), start) catch e { panic("{e}") }
+  }
+
+  rumors
+}
+
+test "a nearly full packet skips the items that are too large, and finds the one that fits" {
+  var rumors = large_backlog()
+  small = news(item_count, 19)
+  _ = rumors.queue(small, start)
+  for _ in 0..item_count { expect rumors.pack(0, 19, start) == [small] }
+}
+
+test "a packet that fills up skips the rest" {
+  var rumors = large_backlog()
+  for _ in 0..item_count { expect rumors.pack(0, 39, start).size == 1 }
+}
+
+test "a timer is found without visiting the others" {
+  var rumors = large_backlog()
+  for _ in 0..item_count {
+    deadline = rumors.next_deadline() else panic("nothing is waiting")
+    expect rumors.pack_overdue([], deadline) is none
+  }
+}
+
+test "a call about one subject doesn't visit the others" {
+  var rumors = large_backlog()
+  for subject in 0..item_count {
+    expect rumors.hear(0, news(subject, 20), start) == :same
+    rumors.acknowledge(1, subject, 1)
+    rumors.forget(subject)
+  }
+
+  expect rumors.waiting_count() == 0
+}
