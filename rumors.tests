@@ -8,6 +8,17 @@ fn news(subject: Str, version: u64, size: Size = 10) -> News<Text> {
   News { subject, version, payload: List.filled(size, u8.wrap(version)) }
 }
 
+test "the defaults are those that the README gives" {
+  expect Settings {} == Settings {
+    allowed_sends: 12,
+    quiet_after: 8,
+    item_overhead: 0,
+    timer_room: 1200,
+    first_wait: 1s,
+    longest_wait: 30s,
+  }
+}
+
 test "only newer news is queued" {
   var rumors = new_rumors(Settings { allowed_sends: 3 })
   expect rumors.queue(news("a", 5), start) == :newer
@@ -235,6 +246,11 @@ test "a timer's packet stays within timer_room, and larger news is refused" {
   expect rumors.hear("ann", news("a", 2, size: 23), start) fails TooLarge { .. }
   expect rumors.version("a") == 1
   expect rumors.queue(news("a", 2, size: 22), start) == :newer
+}
+
+test "a refusal names both sizes" {
+  expect "{TooLarge { size: 25, timer_room: 24 }}"
+    == "the news takes 25 bytes, but timer_room is 24"
 }
 
 test "a timer picks among all the peers that lack its item" {
