@@ -9,7 +9,7 @@ pub const packet_limit = 512
 // A packet is its sender's id, and then each payload behind its length. A payload is the id of the
 // member that it's about, a version and a status.
 const header_size = 2
-const settings = Settings { item_overhead: 2, timer_room: packet_limit - header_size }
+const length_size = 2
 
 pub type Id = u16
 pub data Datagram { recipient: Id, bytes: List<u8> }
@@ -22,8 +22,14 @@ pub type Member {
 }
 
 // A real program would take its seed from Random.
-pub fn Member.new(id: Id, take peers: List<Id>, seed: Int) -> Member {
-  Member { id, peers, rumors: Rumors.new(settings, seed) }
+pub fn Member.new(id: Id, take peers: List<Id>, settings: Settings, seed: Int) -> Member {
+  sized = Settings {
+    ..settings,
+    item_overhead: length_size,
+    timer_room: packet_limit - header_size,
+  }
+
+  Member { id, peers, rumors: Rumors.new(sized, seed) }
 }
 
 // The version has to grow each time, even across a restart.
