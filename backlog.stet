@@ -94,13 +94,13 @@ pub fn Backlog.choose(self, recipient: Peer, room: Int) -> List<Subject> {
 
   claim result.sum(subject => @size_of(subject)) <= max(room, 0)
   claim every j in 0..result.size {
-    every i in 0..j { @items[result[i]].rank() < @items[result[j]].rank() }
+    every i in 0..j { @items[result[i]].goes_before(@items[result[j]]) }
   }
 
   claim every subject, item in @items {
     result.has(subject)
       or item.holders.has(recipient)
-      or @size_sent_at_most(item.sends, result) + item.size > room
+      or @size_ahead_of(item, result) + item.size > room
   }
 
   if room < 0 { return [] }
@@ -129,7 +129,7 @@ pub fn Backlog.choose(self, recipient: Peer, room: Int) -> List<Subject> {
     invariant every subject, item in @items {
       chosen.has(subject)
         or item.holders.has(recipient)
-        or @size_sent_at_most(item.sends, chosen) + item.size > room
+        or @size_ahead_of(item, chosen) + item.size > room
         or any left in rest.entries() { left.key == item.rank() }
     }
 
@@ -154,10 +154,10 @@ pub spec fn Backlog.overdue_count(self, now: MonotonicTime) -> Int {
 
 pub spec fn Backlog.size_of(self, subject: Subject) -> Int { @items.get(subject)?.size else 0 }
 
-// The room that's taken by those of the chosen items that have been sent at most this often.
-pub spec fn Backlog.size_sent_at_most(self, sends: Int, chosen: [Subject]) -> Int {
-  chosen.sum(subject => if @items.get(subject) is some(item) and item.sends <= sends {
-    item.size
+// The room that's taken by those of the chosen items that go before this one.
+pub spec fn Backlog.size_ahead_of(self, item: Item<Peer>, chosen: [Subject]) -> Int {
+  chosen.sum(subject => if @items.get(subject) is some(other) and other.goes_before(item) {
+    other.size
   } else {
     0
   })

@@ -36,6 +36,14 @@ pub fn Item.is_finished(self) -> Bool { @sends >= @allowed_sends }
 // Larger items go first, since small ones can fill the gaps that they leave.
 pub fn Item.rank(self) -> Rank { (@sends, @speakers.size, -@size, @serial) }
 
+// The order that the claims speak of. It's spelled out apart from rank, so that it checks rank.
+pub spec fn Item.goes_before(self, other: Item<Peer>) -> Bool {
+  if @sends != other.sends { return @sends < other.sends }
+  if @speakers.size != other.speakers.size { return @speakers.size < other.speakers.size }
+  if @size != other.size { return @size > other.size }
+  @serial < other.serial
+}
+
 pub fn Item.turn(self) -> Turn { (@timer.deadline, @serial) }
 
 // Returns the lowest rank of an item that has been repeated just as often, and fits in this room.

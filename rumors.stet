@@ -121,6 +121,8 @@ pub fn Rumors.queue(
     @item(given.subject) is some(item) and item.holders.is_empty() and item.speakers.is_empty()
   }
 
+  claim if succeeds and is_newer { @is_fresh(given.subject) }
+
   claim @changed_only(given.subject, old self)
 
   freshness = @freshness(news.subject, news.version)
@@ -170,6 +172,8 @@ pub fn Rumors.hear(
           and @sends_left(given.subject) == (allowed_sends else @settings.allowed_sends)
       }
   }
+
+  claim if succeeds and result == :newer and @settings.quiet_after > 1 { @is_fresh(given.subject) }
 
   // A repeat suppresses an item just when it's from the last peer needed, and costs it no send.
   claim if succeeds and result == :same {
@@ -252,7 +256,8 @@ pub fn Rumors.pack(
   claim (old self).size_of_all(result) <= max(room, 0)
   claim (old self).may_send(result, recipient)
   claim @counted(result, old self)
-  claim (old self).favors_least_sent(result, recipient, room)
+  claim (old self).is_in_order(result)
+  claim (old self).favors_least_repeated(result, recipient, room)
 
   spec before = self
   chosen = @backlog.choose(recipient, room)
@@ -469,6 +474,13 @@ spec fn Rumors.is_waiting(self, news: News<Subject>) -> Bool {
     and item.payload == news.payload
 }
 
+// The item hasn't been sent, and is the youngest that's waiting.
+spec fn Rumors.is_fresh(self, subject: Subject) -> Bool {
+  @item(subject) is some(item)
+    and item.sends == 0
+    and every _, other in @backlog.items { other.serial <= item.serial }
+}
+
 spec fn Rumors.size_of_all(self, packet: [News<Subject>]) -> Int {
   packet.sum(news => @size_of(news))
 }
@@ -501,9 +513,21 @@ spec fn Rumors.counted(self, packet: [News<Subject>], before: Rumors<Subject, Pe
     }
 }
 
+// The least sent items come first. Ties go to the one that the fewest peers have said, then to the
+// largest, and then to the oldest.
+spec fn Rumors.is_in_order(self, packet: [News<Subject>]) -> Bool {
+  every j in 0..packet.size {
+    every i in 0..j {
+      @item(packet[i].subject) is some(earlier)
+        and @item(packet[j].subject) is some(later)
+        and earlier.goes_before(later)
+    }
+  }
+}
+
 // An item that the recipient may lack is left out only if it doesn't fit beside the packet's items
-// that had been sent no more often than it.
-spec fn Rumors.favors_least_sent(
+// that go before it in that order.
+spec fn Rumors.favors_least_repeated(
   self,
   packet: [News<Subject>],
   recipient: Peer,
@@ -512,7 +536,7 @@ spec fn Rumors.favors_least_sent(
   every subject, item in @backlog.items {
     packet.any(news => news.subject == subject)
       or item.holders.has(recipient)
-      or item.size + @backlog.size_sent_at_most(item.sends, packet.map(news => news.subject)) > room
+      or item.size + @backlog.size_ahead_of(item, packet.map(news => news.subject)) > room
   }
 }
 
