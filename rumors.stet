@@ -121,7 +121,7 @@ pub fn Rumors.queue(
     @item(given.subject) is some(item) and item.holders.is_empty() and item.speakers.is_empty()
   }
 
-  claim if succeeds and is_newer { @is_fresh(given.subject) }
+  claim if succeeds and is_newer { @is_fresh(given.subject, now) }
 
   claim @changed_only(given.subject, old self)
 
@@ -173,7 +173,9 @@ pub fn Rumors.hear(
       }
   }
 
-  claim if succeeds and result == :newer and @settings.quiet_after > 1 { @is_fresh(given.subject) }
+  claim if succeeds and result == :newer and @settings.quiet_after > 1 {
+    @is_fresh(given.subject, now)
+  }
 
   // A repeat suppresses an item just when it's from the last peer needed, and costs it no send.
   claim if succeeds and result == :same {
@@ -256,6 +258,7 @@ pub fn Rumors.pack(
   claim (old self).size_of_all(result) <= max(room, 0)
   claim (old self).may_send(result, recipient)
   claim @counted(result, old self)
+  claim @backed_off(result, old self, now)
   claim (old self).is_in_order(result)
   claim (old self).favors_least_repeated(result, recipient, room)
 
@@ -268,6 +271,7 @@ pub fn Rumors.pack(
     invariant every i in at..chosen.size { identical(@item(chosen[i]), before.item(chosen[i])) }
     invariant before.may_send(packed, recipient)
     invariant @counted(packed, before)
+    invariant @backed_off(packed, before, now)
 
     item = @backlog.remove(subject) else panic("a chosen item is waiting")
     packed.push(@send(subject, item, now))
@@ -305,6 +309,16 @@ pub fn Rumors.pack_overdue(edit self, peers: [Peer], now: MonotonicTime) -> Pack
     @counted([], old self)
   }
 
+  // What it sends backs off. So may an overdue item that all the peers have, and no other.
+  claim every subject, item in @backlog.items {
+    (old self).item(subject) is some(was)
+      and if result is some(packet) and packet.news.any(news => news.subject == subject) {
+        item.timer.is_backed_off(was.timer, @settings.longest_wait, now)
+      } else {
+        item.timer == was.timer or @was_put_off(item, was, peers, now)
+      }
+  }
+
   // It sends nothing until a timer has run out.
   claim if result is some(packet) {
     packet.news.first() is some(lead)
@@ -321,14 +335,18 @@ pub fn Rumors.pack_overdue(edit self, peers: [Peer], now: MonotonicTime) -> Pack
     }
   }
 
+  // No timer is left overdue then, so a caller that waits for the next deadline doesn't spin.
+  claim if result is none {
+    every _, item in @backlog.items { not item.timer.has_run_out(now) }
+  }
+
   spec before = self
   loop {
     decreases @backlog.overdue_count(now)
     invariant @counted([], before)
     invariant every subject, item in @backlog.items {
       before.item(subject) is some(was)
-        and (item.timer == was.timer
-          or (not item.timer.has_run_out(now) and peers.all(peer => was.holders.has(peer))))
+        and (item.timer == was.timer or @was_put_off(item, was, peers, now))
     }
 
     invariant every subject, _ in before.backlog.items { @backlog.items.has(subject) }
@@ -356,13 +374,16 @@ fn Rumors.pack_with_lead(
   claim (old self).size_of_all(result) <= @settings.timer_room
   claim (old self).may_send(result, recipient)
   claim @counted(result, old self)
+  claim @backed_off(result, old self, now)
 
   // The lead stays out of the backlog for now, so that it can't also ride along with itself.
   spec before = self
   lead = @backlog.remove(subject) else panic("the lead is waiting")
   riders = @pack(recipient, @settings.timer_room - lead.size, now)
   prove every other, _ in @backlog.items { other != subject and before.backlog.items.has(other) }
+  prove @backed_off(riders, before, now)
   spec rode = riders
+  spec before_lead = self
   packed = [@send(subject, lead, now)] + riders
 
   // The proof is much quicker and steadier with these steps.
@@ -377,6 +398,10 @@ fn Rumors.pack_with_lead(
         == before.sends_left(other) - (if rode.any(news => news.subject == other) { 1 } else { 0 })
   }
 
+  prove every other, item in @backlog.items {
+    other == subject or (before_lead.item(other) is some(same) and identical(item, same))
+  }
+
   packed
 }
 
@@ -384,7 +409,9 @@ fn Rumors.pack_with_lead(
 fn Rumors.put_off(edit self, subject: Subject, now: MonotonicTime) {
   proved require @backlog.items.has(subject)
   claim @counted([], old self) and @changed_only(subject, old self)
-  claim @item(subject) is some(item) and not item.timer.has_run_out(now)
+  claim @item(subject) is some(item)
+    and item.timer.is_backed_off((old @backlog).items[subject].timer, @settings.longest_wait, now)
+    and not item.timer.has_run_out(now)
   claim if (old @backlog).items[subject].timer.has_run_out(now) {
     @backlog.overdue_count(now) < (old @backlog).overdue_count(now)
   }
@@ -407,6 +434,7 @@ fn Rumors.send(
   claim @sends_left(subject) == (old item).sends_left() - 1
   claim if @item(subject) is some(back) {
     identical(back, Item { ..old item, sends: back.sends, timer: back.timer })
+      and back.timer.is_backed_off(old item.timer, @settings.longest_wait, now)
   }
 
   claim @changed_only(subject, old self)
@@ -423,6 +451,7 @@ fn Rumors.wait_again(edit self, subject: Subject, take item: Item<Peer>, now: Mo
   proved require @may_wait(subject, item) and @is_taken_out(subject, item)
   claim @item(subject) is some(back)
     and identical(back, Item { ..old item, timer: back.timer })
+    and back.timer.is_backed_off(old item.timer, @settings.longest_wait, now)
     and not back.timer.has_run_out(now)
   claim @changed_only(subject, old self)
     and identical(@versions, old @versions)
@@ -457,6 +486,7 @@ spec fn Rumors.may_wait(self, subject: Subject, item: Item<Peer>) -> Bool {
     and item.size == item.payload.size + @settings.item_overhead
     and item.size <= @settings.timer_room
     and 0 <= item.serial < @next_serial
+    and @settings.first_wait <= item.timer.wait <= @settings.longest_wait
 }
 
 spec fn Rumors.is_taken_out(self, subject: Subject, item: Item<Peer>) -> Bool {
@@ -474,10 +504,12 @@ spec fn Rumors.is_waiting(self, news: News<Subject>) -> Bool {
     and item.payload == news.payload
 }
 
-// The item hasn't been sent, and is the youngest that's waiting.
-spec fn Rumors.is_fresh(self, subject: Subject) -> Bool {
+// The item hasn't been sent, its first wait begins now, and it's the youngest that's waiting.
+spec fn Rumors.is_fresh(self, subject: Subject, now: MonotonicTime) -> Bool {
   @item(subject) is some(item)
     and item.sends == 0
+    and item.timer.wait == @settings.first_wait
+    and item.timer.runs_from(now)
     and every _, other in @backlog.items { other.serial <= item.serial }
 }
 
@@ -511,6 +543,37 @@ spec fn Rumors.counted(self, packet: [News<Subject>], before: Rumors<Subject, Pe
       before.item(subject) is some(was)
         and identical(item, Item { ..was, sends: item.sends, timer: item.timer })
     }
+}
+
+// The timer of each item in the packet has backed off, and no other timer has changed.
+spec fn Rumors.backed_off(
+  self,
+  packet: [News<Subject>],
+  before: Rumors<Subject, Peer>,
+  now: MonotonicTime,
+) -> Bool {
+  every subject, item in @backlog.items {
+    before.item(subject) is some(was)
+      and if packet.any(news => news.subject == subject) {
+        item.timer.is_backed_off(was.timer, @settings.longest_wait, now)
+      } else {
+        item.timer == was.timer
+      }
+  }
+}
+
+// The item's timer had run out with nobody to tell, and has backed off.
+spec fn Rumors.was_put_off(
+  self,
+  item: Item<Peer>,
+  was: Item<Peer>,
+  peers: [Peer],
+  now: MonotonicTime,
+) -> Bool {
+  was.timer.has_run_out(now)
+    and peers.all(peer => was.holders.has(peer))
+    and item.timer.is_backed_off(was.timer, @settings.longest_wait, now)
+    and not item.timer.has_run_out(now)
 }
 
 // The least sent items come first. Ties go to the one that the fewest peers have said, then to the

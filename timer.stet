@@ -9,8 +9,7 @@ pub type Timer { pub readonly wait: Wait, pub readonly deadline: MonotonicTime }
 // The deadline falls at random in the second half of the wait. Peers that heard the same news at
 // once then speak in turn, and the first can suppress the rest.
 pub fn Timer.start(wait: Wait, now: MonotonicTime, edit rng: Rng) -> Timer {
-  claim result.wait == wait
-  claim now + wait / 2 <= result.deadline <= now + wait
+  claim result.wait == wait and result.runs_from(now)
   claim not result.has_run_out(now)
 
   early = rng.below(wait.micros() / 2 + 1) * 1us
@@ -19,8 +18,7 @@ pub fn Timer.start(wait: Wait, now: MonotonicTime, edit rng: Rng) -> Timer {
 
 // Starts again from now, with twice the wait.
 pub fn Timer.back_off(edit self, longest_wait: Wait, now: MonotonicTime, edit rng: Rng) {
-  claim @wait.micros() == min(2 * old @wait.micros(), longest_wait.micros())
-  claim now + @wait / 2 <= @deadline <= now + @wait
+  claim @is_backed_off(old self, longest_wait, now)
   claim not @has_run_out(now)
 
   self = Timer.start(min(@wait * 2, longest_wait), now, edit rng)
@@ -28,5 +26,17 @@ pub fn Timer.back_off(edit self, longest_wait: Wait, now: MonotonicTime, edit rn
 
 // Times stop at the distant future, so a timer that ran out there would do so again without end.
 pub fn Timer.has_run_out(self, now: MonotonicTime) -> Bool {
+  claim result == (@deadline <= now and @deadline != MonotonicTime.distant_future())
+
   @deadline <= now and @deadline < MonotonicTime.distant_future()
+}
+
+// It runs out in the second half of a wait that begins now.
+pub spec fn Timer.runs_from(self, now: MonotonicTime) -> Bool {
+  now + @wait / 2 <= @deadline <= now + @wait
+}
+
+// It has started again from now, with twice the wait that it had, up to the longest.
+pub spec fn Timer.is_backed_off(self, was: Timer, longest_wait: Wait, now: MonotonicTime) -> Bool {
+  @wait.micros() == min(2 * was.wait.micros(), longest_wait.micros()) and @runs_from(now)
 }
