@@ -162,3 +162,16 @@ pub spec fn Backlog.size_ahead_of(self, item: Item<Peer>, chosen: [Subject]) -> 
     0
   })
 }
+
+// That room depends only on the chosen items, and not on their timers.
+pub proof fn Backlog.same_size_ahead(self, other: Backlog<Subject, Peer>, chosen: [Subject]) {
+  require every subject in chosen {
+    @items.get(subject) is some(one)
+      and other.items.get(subject) is some(same)
+      and identical(one, Item { ..same, timer: one.timer })
+  }
+
+  claim every item: Item<Peer> {
+    @size_ahead_of(item, chosen) == other.size_ahead_of(item, chosen)
+  }
+}

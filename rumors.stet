@@ -326,6 +326,17 @@ pub fn Rumors.pack_overdue(edit self, peers: [Peer], now: MonotonicTime) -> Pack
       and item.timer.deadline <= now
   }
 
+  // Of the items that some peer may lack, the one whose timer ran out first leads the packet.
+  claim if result is some(packet) {
+    packet.news.first() is some(lead)
+      and (old self).item(lead.subject) is some(first)
+      and every _, item in old @backlog.items {
+        first.timer.deadline <= item.timer.deadline or peers.all(peer => item.holders.has(peer))
+      }
+  }
+
+  claim if result is some(packet) { (old self).fills_behind_lead(packet.news, packet.recipient) }
+
   // It returns none only if each overdue item is known to all the peers.
   claim if result is none {
     every _, item in old @backlog.items {
@@ -346,6 +357,7 @@ pub fn Rumors.pack_overdue(edit self, peers: [Peer], now: MonotonicTime) -> Pack
     invariant @counted([], before)
     invariant every subject, item in @backlog.items {
       before.item(subject) is some(was)
+        and item.sends == was.sends
         and (item.timer == was.timer or @was_put_off(item, was, peers, now))
     }
 
@@ -355,7 +367,15 @@ pub fn Rumors.pack_overdue(edit self, peers: [Peer], now: MonotonicTime) -> Pack
     item = @backlog.items[subject]
     if not item.timer.has_run_out(now) { return none }
     if @rng.choice(peers.filter(peer => not item.holders.has(peer))) is some(recipient) {
-      return Packet { recipient, news: @pack_with_lead(subject, recipient, now) }
+      prove before.item(subject) is some(first) and first.timer == item.timer
+      prove every _, was in before.backlog.items {
+        item.timer.deadline <= was.timer.deadline or peers.all(peer => was.holders.has(peer))
+      }
+
+      spec ready = self
+      packed = @pack_with_lead(subject, recipient, now)
+      proof ready.backlog.same_size_ahead(before.backlog, packed[1..].map(news => news.subject))
+      return Packet { recipient, news: packed }
     }
 
     @put_off(subject, now)
@@ -375,11 +395,20 @@ fn Rumors.pack_with_lead(
   claim (old self).may_send(result, recipient)
   claim @counted(result, old self)
   claim @backed_off(result, old self, now)
+  claim (old self).fills_behind_lead(result, recipient)
 
   // The lead stays out of the backlog for now, so that it can't also ride along with itself.
   spec before = self
   lead = @backlog.remove(subject) else panic("the lead is waiting")
+  spec without_lead = self
   riders = @pack(recipient, @settings.timer_room - lead.size, now)
+  proof without_lead.backlog.same_size_ahead(before.backlog, riders.map(news => news.subject))
+  prove before.is_in_order(riders)
+  prove every other, item in before.backlog.items {
+    other == subject
+      or before.gets_its_turn(other, item, riders, recipient, @settings.timer_room - lead.size)
+  }
+
   prove every other, _ in @backlog.items { other != subject and before.backlog.items.has(other) }
   prove @backed_off(riders, before, now)
   spec rode = riders
@@ -387,6 +416,7 @@ fn Rumors.pack_with_lead(
   packed = [@send(subject, lead, now)] + riders
 
   // The proof is much quicker and steadier with these steps.
+  prove packed[1..] == rode
   prove every other: Subject {
     packed.any(news => news.subject == other)
       == (other == subject or rode.any(news => news.subject == other))
@@ -588,18 +618,37 @@ spec fn Rumors.is_in_order(self, packet: [News<Subject>]) -> Bool {
   }
 }
 
-// An item that the recipient may lack is left out only if it doesn't fit beside the packet's items
-// that go before it in that order.
 spec fn Rumors.favors_least_repeated(
   self,
   packet: [News<Subject>],
   recipient: Peer,
   room: Int,
 ) -> Bool {
-  every subject, item in @backlog.items {
-    packet.any(news => news.subject == subject)
-      or item.holders.has(recipient)
-      or item.size + @backlog.size_ahead_of(item, packet.map(news => news.subject)) > room
+  every subject, item in @backlog.items { @gets_its_turn(subject, item, packet, recipient, room) }
+}
+
+// An item that the recipient may lack is left out only if it doesn't fit beside the packet's items
+// that go before it.
+spec fn Rumors.gets_its_turn(
+  self,
+  subject: Subject,
+  item: Item<Peer>,
+  packet: [News<Subject>],
+  recipient: Peer,
+  room: Int,
+) -> Bool {
+  packet.any(news => news.subject == subject)
+    or item.holders.has(recipient)
+    or item.size + @backlog.size_ahead_of(item, packet.map(news => news.subject)) > room
+}
+
+// Behind its first item, a timer's packet is filled as any packet is.
+spec fn Rumors.fills_behind_lead(self, packet: [News<Subject>], recipient: Peer) -> Bool {
+  lead = packet.first() else return false
+  riders = packet[1..]
+  @is_in_order(riders) and every subject, item in @backlog.items {
+    subject == lead.subject
+      or @gets_its_turn(subject, item, riders, recipient, @settings.timer_room - @size_of(lead))
   }
 }
 
