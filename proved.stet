@@ -1,4 +1,4 @@
-// This file is only here for its proof, which is about a whole run of calls. It also has the
+// This file is only here for its proofs, which are about whole runs of calls. It also has the
 // package's other claims proved for subjects and peers that are Text.
 
 import ./rumors { News, Rumors }
@@ -47,6 +47,29 @@ pub fn count_sends(
   }
 
   sends
+}
+
+// Calls pack_overdue until it returns none, as a user does at a deadline, and returns whether any
+// packet carried news about a subject.
+pub fn is_sent_by_timers(
+  edit rumors: Rumors<Text, Text>,
+  subject: Text,
+  peers: [Text],
+  now: MonotonicTime,
+) -> Bool {
+  // The user's loop ends, and no overdue item is left unsent, however many others are waiting.
+  claim terminates
+  claim if (old rumors).is_owed(subject, peers, now) { result }
+
+  spec was_owed = rumors.is_owed(subject, peers, now)
+  var is_sent = false
+  loop {
+    decreases rumors.overdue_count(now)
+    invariant if was_owed { is_sent or rumors.is_owed(subject, peers, now) }
+
+    packet = rumors.pack_overdue(peers, now) else return is_sent
+    if carries(packet.news, subject) { is_sent = true }
+  }
 }
 
 fn carries(packet: [News<Text>], subject: Text) -> Bool {

@@ -255,12 +255,14 @@ pub fn Rumors.pack(
   room: Int,
   now: MonotonicTime,
 ) -> List<News<Subject>> {
+  claim terminates
   claim (old self).size_of_all(result) <= max(room, 0)
   claim (old self).may_send(result, recipient)
   claim @counted(result, old self)
   claim @backed_off(result, old self, now)
   claim (old self).is_in_order(result)
   claim (old self).favors_least_repeated(result, recipient, room)
+  claim @overdue_count(now) <= (old self).overdue_count(now)
 
   spec before = self
   chosen = @backlog.choose(recipient, room)
@@ -272,6 +274,7 @@ pub fn Rumors.pack(
     invariant before.may_send(packed, recipient)
     invariant @counted(packed, before)
     invariant @backed_off(packed, before, now)
+    invariant @overdue_count(now) <= before.overdue_count(now)
 
     item = @backlog.remove(subject) else panic("a chosen item is waiting")
     packed.push(@send(subject, item, now))
@@ -346,6 +349,9 @@ pub fn Rumors.pack_overdue(edit self, peers: [Peer], now: MonotonicTime) -> Pack
     }
   }
 
+  // Each packet leaves fewer timers overdue, so it does return none in the end.
+  claim if result is not none { @overdue_count(now) < (old self).overdue_count(now) }
+
   // No timer is left overdue then, so a caller that waits for the next deadline doesn't spin.
   claim if result is none {
     every _, item in @backlog.items { not item.timer.has_run_out(now) }
@@ -353,15 +359,20 @@ pub fn Rumors.pack_overdue(edit self, peers: [Peer], now: MonotonicTime) -> Pack
 
   spec before = self
   loop {
-    decreases @backlog.overdue_count(now)
+    decreases @overdue_count(now)
     invariant @counted([], before)
+    invariant @overdue_count(now) <= before.overdue_count(now)
     invariant every subject, item in @backlog.items {
       before.item(subject) is some(was)
         and item.sends == was.sends
         and (item.timer == was.timer or @was_put_off(item, was, peers, now))
     }
 
-    invariant every subject, _ in before.backlog.items { @backlog.items.has(subject) }
+    // This follows from the last one, but the proof is much quicker when it's said from both sides.
+    invariant every subject, was in before.backlog.items {
+      @item(subject) is some(item)
+        and (item.timer.deadline == was.timer.deadline or peers.all(peer => was.holders.has(peer)))
+    }
 
     subject = try @backlog.next_turn()
     item = @backlog.items[subject]
@@ -374,7 +385,7 @@ pub fn Rumors.pack_overdue(edit self, peers: [Peer], now: MonotonicTime) -> Pack
 
       spec ready = self
       packed = @pack_with_lead(subject, recipient, now)
-      proof ready.backlog.same_size_ahead(before.backlog, packed[1..].map(news => news.subject))
+      proof ready.timers_do_not_affect_riders(before, packed, recipient)
       return Packet { recipient, news: packed }
     }
 
@@ -396,6 +407,9 @@ fn Rumors.pack_with_lead(
   claim @counted(result, old self)
   claim @backed_off(result, old self, now)
   claim (old self).fills_behind_lead(result, recipient)
+  claim if (old @backlog).items[subject].timer.has_run_out(now) {
+    @overdue_count(now) < (old self).overdue_count(now)
+  }
 
   // The lead stays out of the backlog for now, so that it can't also ride along with itself.
   spec before = self
@@ -443,7 +457,7 @@ fn Rumors.put_off(edit self, subject: Subject, now: MonotonicTime) {
     and item.timer.is_backed_off((old @backlog).items[subject].timer, @settings.longest_wait, now)
     and not item.timer.has_run_out(now)
   claim if (old @backlog).items[subject].timer.has_run_out(now) {
-    @backlog.overdue_count(now) < (old @backlog).overdue_count(now)
+    @overdue_count(now) < (old self).overdue_count(now)
   }
 
   item = @backlog.remove(subject) else panic("only a waiting item has a timer")
@@ -471,6 +485,8 @@ fn Rumors.send(
     and identical(@versions, old @versions)
     and @next_serial == old @next_serial
 
+  claim @overdue_count(now) <= (old self).overdue_count(now)
+
   news = News { subject, version: item.version, payload: item.payload }
   item.sends += 1
   if not item.is_finished() { @wait_again(subject, item, now) }
@@ -487,7 +503,7 @@ fn Rumors.wait_again(edit self, subject: Subject, take item: Item<Peer>, now: Mo
     and identical(@versions, old @versions)
     and @next_serial == old @next_serial
 
-  claim @backlog.overdue_count(now) <= (old @backlog).overdue_count(now)
+  claim @overdue_count(now) <= (old self).overdue_count(now)
 
   item.timer.back_off(@settings.longest_wait, now, edit @rng)
   @backlog.put(subject, item)
@@ -505,6 +521,17 @@ pub fn Rumors.forget(edit self, subject: Subject) {
 // The claims above are written in these terms, which are never compiled.
 
 spec fn Rumors.item(self, subject: Subject) -> Item<Peer>? { @backlog.items.get(subject) }
+
+internal spec fn Rumors.overdue_count(self, now: MonotonicTime) -> Int {
+  @backlog.overdue_count(now)
+}
+
+// The subject's timer has run out, and one of the peers isn't known to have its item.
+internal spec fn Rumors.is_owed(self, subject: Subject, peers: [Peer], now: MonotonicTime) -> Bool {
+  @item(subject) is some(item)
+    and item.timer.has_run_out(now)
+    and peers.any(peer => not item.holders.has(peer))
+}
 
 spec fn Rumors.may_wait(self, subject: Subject, item: Item<Peer>) -> Bool {
   // Only the newest version of a subject is ever waiting.
@@ -674,4 +701,21 @@ spec fn Rumors.changed_only(self, subject: Subject, before: Rumors<Subject, Peer
     other == subject
       or (identical(@item(other), before.item(other)) and @version(other) == before.version(other))
   }
+}
+
+proof fn Rumors.timers_do_not_affect_riders(
+  self,
+  before: Rumors<Subject, Peer>,
+  packet: [News<Subject>],
+  recipient: Peer,
+) {
+  require @settings == before.settings and @fills_behind_lead(packet, recipient)
+  require every news in packet { before.backlog.items.has(news.subject) }
+  require every subject, was in before.backlog.items {
+    @item(subject) is some(item) and identical(item, Item { ..was, timer: item.timer })
+  }
+
+  claim before.fills_behind_lead(packet, recipient)
+
+  @backlog.same_size_ahead(before.backlog, packet[1..].map(news => news.subject))
 }
