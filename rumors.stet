@@ -63,6 +63,17 @@ pub type Rumors<Subject: Key + Copy + Owned, Peer: Key + Copy + Owned> {
       @version(subject) is some(newest) and newest >= version
     }
   }
+  // Every rumor dies down: without newer news, no call revives an item, gives it back a send or
+  // shortens its wait.
+  claim every pub method {
+    every subject, item in @backlog.items {
+      if (old self).version(subject) == item.version {
+        (old self).item(subject) is some(was)
+          and item.sends_left() <= was.sends_left()
+          and item.timer.wait >= was.timer.wait
+      }
+    }
+  }
 
 // Give each member of a group its own seed, or their timers will all run out together.
 pub fn Rumors.new(settings: Settings, seed: i128) -> Rumors<Subject, Peer> {
@@ -599,6 +610,7 @@ spec fn Rumors.counted(self, packet: [News<Subject>], before: Rumors<Subject, Pe
     and every subject, item in @backlog.items {
       before.item(subject) is some(was)
         and identical(item, Item { ..was, sends: item.sends, timer: item.timer })
+        and item.sends >= was.sends
     }
 }
 
