@@ -263,6 +263,18 @@ test "a timer picks among all the peers that lack its item" {
   expect told == Set.of<Text>(["bob", "cat"])
 }
 
+test "a timer picks evenly in a large group" {
+  var rumors = new_rumors(Settings { allowed_sends: 10_000 }), counts = List.filled(50, 0)
+  peers = List.filled_by(counts.size, n => "{n}")
+  _ = rumors.queue(news("a", 1), start)
+  while rumors.next_deadline() is some(now) {
+    packet = rumors.pack_overdue(peers, now) else panic("a timer has run out")
+    counts[peers.find(packet.recipient) else panic("it's one of the peers")] += 1
+  }
+
+  expect counts.all(count => 130 <= count <= 270)
+}
+
 test "with nobody to tell, a timer backs off and keeps its sends for a newcomer" {
   var rumors = new_rumors(Settings {})
   _ = rumors.hear("ann", news("a", 1), start)
