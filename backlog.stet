@@ -64,6 +64,13 @@ pub fn Backlog.remove(edit self, subject: Subject) -> Item<Peer>? {
   item
 }
 
+// Removes an item that the caller has proved to be waiting, so the panic can't happen.
+pub inline fn Backlog.take_out(edit self, subject: Subject) -> Item<Peer> {
+  proved require @items.has(subject)
+
+  @remove(subject) else panic("the item is waiting")
+}
+
 // Returns the subject whose timer runs out first.
 pub fn Backlog.next_turn(self) -> Subject? {
   claim (result is none) == @items.is_empty()

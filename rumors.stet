@@ -287,7 +287,7 @@ pub fn Rumors.pack(
     invariant @backed_off(packed, before, now)
     invariant @overdue_count(now) <= before.overdue_count(now)
 
-    item = @backlog.remove(subject) else panic("a chosen item is waiting")
+    item = @backlog.take_out(subject)
     packed.push(@send(subject, item, now))
   }
 
@@ -424,7 +424,7 @@ fn Rumors.pack_with_lead(
 
   // The lead stays out of the backlog for now, so that it can't also ride along with itself.
   spec before = self
-  lead = @backlog.remove(subject) else panic("the lead is waiting")
+  lead = @backlog.take_out(subject)
   spec without_lead = self
   riders = @pack(recipient, @settings.timer_room - lead.size, now)
   proof without_lead.backlog.same_size_ahead(before.backlog, riders.map(news => news.subject))
@@ -471,7 +471,7 @@ fn Rumors.put_off(edit self, subject: Subject, now: MonotonicTime) {
     @overdue_count(now) < (old self).overdue_count(now)
   }
 
-  item = @backlog.remove(subject) else panic("only a waiting item has a timer")
+  item = @backlog.take_out(subject)
   @wait_again(subject, item, now)
 }
 
