@@ -58,17 +58,37 @@ demo/member.stet is a whole member of a group, with a packet format, to start fr
 - **Each subject's version is kept until you `forget` it,** so that an echo can't restart a rumor. So is an item that all your peers have, if they're too few to suppress it. Its timer keeps running, and sends nothing.
 - **It believes what it's told.** Check who sent a packet before you call `hear`.
 
-With 100,000 items waiting, hearing or sending one takes about 2 µs. Packing also steps over the items that the recipient has, which takes about 10 ms if it has all of them.
+With 100,000 items waiting, hearing or sending one takes about 2 µs. Packing also steps over the items that the recipient has, which takes 10 to 20 ms if it has all of them.
 
 ## What's proved
-- Newer news replaces older and starts with all of its sends. Older, repeated or refused news displaces nothing, and a subject's version never goes down unless you `forget` it.
-- A packet's payloads and their overhead fit in its room. It has only the newest versions, none twice, and nothing that the recipient is known to have.
+**News**
+- Newer news replaces older, and starts with all of its sends and a timer at `first_wait`. Older, repeated or refused news displaces nothing, and a subject's version never goes down unless you `forget` it.
 - Each packet that carries an item costs it exactly one send, and it waits until it has none left, unless it's replaced, suppressed or forgotten.
-- `pack` leaves out an item that the recipient may lack only if it doesn't fit beside the packet's items that had been sent no more often.
 - An item is suppressed exactly when `quiet_after` different peers have said it.
-- `pack_overdue` sends nothing until a timer has run out, and returns none only if all the peers are known to have every overdue item.
-- `pack` and `pack_overdue` always come to an end.
+- Without newer news, no call revives an item, gives it back a send or shortens its wait. After `forget`, any news about that subject counts as newer.
 
-The proofs are checked for subjects and peers that are both Text, both Int or both u16.
+**Packets**
+- A packet's payloads and their overhead fit in its room. It has only the newest versions, none twice, and nothing that the recipient is known to have.
+- `pack` puts the least sent items first. Ties go to the one that the fewest peers have said, then to the largest, and then to the oldest. It leaves out an item that the recipient may lack only if that doesn't fit beside the packet's items that go before it.
+- A timer's packet starts with the item whose timer ran out first, of those that some peer may lack. The rest of it is filled as `pack` would fill it.
 
-These are only tested, mostly by comparing random runs of calls with a plain model: the order of items that have been sent equally often, which items a timer's packet picks, and how the waits grow over an item's life. The defaults' reach was measured by simulation. Settings are checked where you build them, and one that's out of range is an error or a panic, as is a `first_wait` that's over `longest_wait`.
+**Timers**
+- A timer runs out in the second half of its wait. The wait doubles, up to `longest_wait`, and starts again each time the item is sent. It can also do so when it has run out and all the peers have the item. Nothing else moves a timer, apart from newer news.
+- `next_deadline` is the earliest of all the timers, and `pack_overdue` sends nothing before it.
+- `pack` and `pack_overdue` always come to an end, and so does calling `pack_overdue` with the same time until it returns none. By then it has sent every overdue item that one of the peers may lack, and no timer is left overdue.
+- `new` starts its random generator from your seed.
+
+**Where the proofs stop**
+- They're checked for subjects and peers that are both Text, both Int or both u16. The two about a whole run of calls, in proved.stet, are for Text.
+- They're about calls that return. The package's own indexes and sums can't fail, apart from the count of items ever queued, which would have to reach 2^56. Stet's libraries aren't proved free of panics here.
+- A deadline of `MonotonicTime.distant_future()` never counts as overdue.
+- They don't cover the demo, your packet format, or whether a packet arrives.
+
+## What's only tested
+- **Randomness:** that different seeds give different deadlines and recipients, and that both are drawn evenly.
+- **The defaults:** their values, and how many members they miss. test/reach.stet repeats that measure in the demo's group of 50, which loses a tenth of its packets. Other groups will differ.
+- **Speed:** that a nearly full packet skips the items that are too large, and that queuing, hearing, acknowledging, forgetting a subject and finding the next timer don't visit every item. tests/large.tests runs out of time if one does. test/large_backlog.stet prints the times above, and fails only if an item costs 100 times what it does in a small backlog.
+
+Random runs of calls are also compared with a plain model, in tests/model.tests.
+
+Settings are checked where you build them, at run time if need be. One that's out of range is an error or a panic, as is a `first_wait` that's over `longest_wait`.

@@ -427,6 +427,8 @@ fn Rumors.pack_with_lead(
   lead = @backlog.take_out(subject)
   spec without_lead = self
   riders = @pack(recipient, @settings.timer_room - lead.size, now)
+
+  // What pack claims of the riders also holds of the backlog that had the lead in it.
   proof without_lead.backlog.same_size_ahead(before.backlog, riders.map(news => news.subject))
   prove before.is_in_order(riders)
   prove every other, item in before.backlog.items {
