@@ -182,7 +182,7 @@ test "an item with no ride is sent by its timer, at ever longer waits" {
 }
 
 // Returns when each of an item's timers ran out, and whom it told.
-fn timer_history(seed: Int) -> List<(MonotonicTime, Text)> {
+fn timer_history(seed: i128) -> List<(MonotonicTime, Text)> {
   var rumors = Rumors<Text, Text>.new(Settings {}, seed), history = List<(MonotonicTime, Text)>()
   _ = rumors.queue(news("a", 1), start)
   while rumors.next_deadline() is some(now) {
@@ -203,6 +203,13 @@ test "members with their own seeds don't speak together, or all to one peer" {
     expect Set.of(histories.map(history => history[send].0)).size == 30
     expect Set.of(histories.map(history => history[send].1)).size == 3
   }
+}
+
+test "members seeded by IPv6 addresses that differ only in their subnet don't speak together" {
+  // These are 2001:db8:0:1::1 and 2001:db8:0:2::1.
+  one: i128 = (0x2001_0db8_0000_0001 << 64) + 1
+  other: i128 = (0x2001_0db8_0000_0002 << 64) + 1
+  expect timer_history(one) != timer_history(other)
 }
 
 test "each timer that a member starts gets a new random deadline" {
