@@ -212,6 +212,11 @@ test "members seeded by IPv6 addresses that differ only in their subnet don't sp
   expect timer_history(one) != timer_history(other)
 }
 
+test "every bit of a seed changes the run, each in its own way" (seed: i128) {
+  seeds = [seed] + List.filled_by(128, bit => seed ^ (i128(1) <<% bit))
+  expect Set.of(seeds.map(timer_history)).size == seeds.size
+}
+
 test "each timer that a member starts gets a new random deadline" {
   var rumors = new_rumors(Settings { first_wait: 1h, longest_wait: 1h })
   var deadlines = Set<MonotonicTime>()
