@@ -76,7 +76,7 @@ With 100,000 items waiting, hearing or sending one takes about 2 µs. Packing al
 - A timer runs out in the second half of its wait. The wait doubles, up to `longest_wait`, and starts again each time the item is sent. It can also do so when it has run out and all the peers have the item. Nothing else moves a timer, apart from newer news.
 - `next_deadline` is the earliest of all the timers, and `pack_overdue` sends nothing before it.
 - `pack` and `pack_overdue` always come to an end, and so does calling `pack_overdue` with the same time until it returns none. By then it has sent every overdue item that one of the peers may lack, and no timer is left overdue.
-- `new` starts its random generator from your seed.
+- `new` starts its random generator from your seed, if that fits in a u64. Any other is first folded into one.
 
 **Where the proofs stop**
 - They're checked for subjects and peers that are both Text, both Int or both u16. The two about a whole run of calls, in proved.stet, are for Text.
@@ -85,7 +85,7 @@ With 100,000 items waiting, hearing or sending one takes about 2 µs. Packing al
 - They don't cover the demo, your packet format, or whether a packet arrives.
 
 ## What's only tested
-- **Randomness:** that different seeds give different deadlines and recipients, and that both are drawn evenly.
+- **Randomness:** that different seeds give different deadlines and recipients, that every bit of a seed counts, and that the draws are even.
 - **The defaults:** their values, and how many members they miss. test/reach.stet repeats that measure in the demo's group of 50, which loses a tenth of its packets. Other groups will differ.
 - **Speed:** that a nearly full packet skips the items that are too large, and that queuing, hearing, acknowledging, forgetting a subject and finding the next timer don't visit every item. tests/large.tests runs out of time if one does. test/large_backlog.stet prints the times above, and fails only if an item costs 100 times what it does in a small backlog.
 

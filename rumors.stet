@@ -78,9 +78,21 @@ pub type Rumors<Subject: Key + Copy + Owned, Peer: Key + Copy + Owned> {
 // Give each member of a group its own seed, or their timers will all run out together.
 pub fn Rumors.new(settings: Settings, seed: i128) -> Rumors<Subject, Peer> {
   claim result.settings == settings and result.versions.is_empty() and result.waiting_count() == 0
-  claim identical(result.rng, random.new(seed))
+  claim identical(result.rng, random.new(fold_seed(seed)))
 
-  Rumors { settings, versions: Map(), backlog: Backlog.new(), rng: random.new(seed) }
+  Rumors { settings, versions: Map(), backlog: Backlog.new(), rng: random.new(fold_seed(seed)) }
+}
+
+// random.new only looks at a seed's low half. The high half is scrambled before it's mixed in, so
+// that a pattern in one can't cancel a pattern in the other.
+fn fold_seed(seed: i128) -> u64 {
+  claim if 0 <= seed <= u64.max_value() { result == seed }
+
+  (high, low) = (seed >> 64, u64.wrap(seed))
+  if high == 0 { return low }
+
+  var scrambler = random.new(high)
+  low ^ scrambler.next()
 }
 
 // Returns the number of items that are waiting to be sent.
