@@ -147,6 +147,16 @@ test "an acknowledgment spares that peer, and suppresses nothing" {
   expect rumors.pack("ann", 100, start) == [] and rumors.pack("bob", 100, start) == [news("a", 1)]
 }
 
+test "a peer that acknowledged news before we heard it isn't sent it" {
+  var rumors = new_rumors(Settings { allowed_sends: 1 })
+  if each(true, false) { _ = rumors.queue(news("a", 1), start) }
+  rumors.acknowledge("ann", "a", 2)
+  _ = rumors.hear("bob", news("a", 2), start)
+  expect rumors.pack("ann", 100, start) == []
+  expect rumors.pack_overdue(["ann", "bob"], start + 1s) is none
+  expect rumors.pack("cat", 100, start) == [news("a", 2)]
+}
+
 test "a peer that restarts is told again, but counts only once" {
   var rumors = new_rumors(Settings { quiet_after: 2 })
   _ = rumors.hear("ann", news("a", 1), start)
