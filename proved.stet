@@ -72,6 +72,43 @@ pub fn is_sent_by_timers(
   }
 }
 
+// Acknowledges a version for a peer, makes the calls, and returns whether the peer was sent that
+// version or an older one. It leaves out calls that forget the peer or the subject.
+pub fn is_told_again(
+  edit rumors: Rumors<Text, Text>,
+  holder: Text,
+  subject: Text,
+  version: u64,
+  calls: [(MonotonicTime, Call)],
+) -> Bool {
+  // It makes no difference whether the acknowledgment or the news comes first.
+  claim not result
+
+  rumors.acknowledge(holder, subject, version)
+  for (now, call) in calls {
+    var told = List<News<Text>>()
+    match call {
+      :queue(news) => _ = rumors.queue(news, now) catch _ { continue }
+      :hear(peer, news) => _ = rumors.hear(peer, news, now) catch _ { continue }
+      :acknowledge(peer, about, acknowledged) => rumors.acknowledge(peer, about, acknowledged)
+      :pack(peer, room) => {
+        packed = rumors.pack(peer, room, now)
+        if peer == holder { told = packed }
+      }
+      :pack_overdue(peers) => if rumors.pack_overdue(peers, now) is some(packet)
+          and packet.recipient == holder {
+        told = packet.news
+      }
+      :forget_peer(peer) => if peer != holder { rumors.forget_peer(peer) }
+      :forget(other) => if other != subject { rumors.forget(other) }
+    }
+
+    if told.any(news => news.subject == subject and news.version <= version) { return true }
+  }
+
+  false
+}
+
 fn carries(packet: [News<Text>], subject: Text) -> Bool {
   packet.any(news => news.subject == subject)
 }

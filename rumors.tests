@@ -327,7 +327,10 @@ type Trial { real: Rumors<Int, Int>, model: Model, now: MonotonicTime = start }
 
 fn Trial.step(edit self, edit rng: Rng, subject_count: Count) {
   (peer, subject) = (rng.below(4), rng.below(subject_count))
-  version = u64(max(0, Int(@real.version(subject) else 0) + rng.between(-1, 1)))
+
+  // Some versions leap ahead, so that later ones fall between them and the newest that's been seen.
+  change = if rng.chance(0.2) { rng.between(2, 4) } else { rng.between(-1, 1) }
+  version = u64(max(0, Int(@real.version(subject) else 0) + change))
   said = News { subject, version, payload: rng.bytes(rng.below(9)) }
   match rng.below(20) {
     0..=2 => {
@@ -366,13 +369,13 @@ fn Trial.check_overdue(edit self, peers: [Int]) {
   packet = @real.pack_overdue(peers, @now)
   for entry in @model.waiting().sorted_by(entry => entry.deadline else panic("it was copied")) {
     if entry.deadline is some(time) and time > @now { break }
-    if peers.all(peer => entry.holders.has(peer)) {
+    if peers.all(peer => @model.is_known_to_have(peer, entry.news)) {
       @model.back_off(entry.news.subject, @now)
       continue
     }
 
     recipient = packet?.recipient else panic("an overdue item wasn't sent")
-    expect peers.has(recipient) and not entry.holders.has(recipient)
+    expect peers.has(recipient) and not @model.is_known_to_have(recipient, entry.news)
     expect packet?.news
       == @model.pack(recipient, @model.settings.timer_room, @now, entry.news.subject)
     return

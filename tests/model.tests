@@ -7,7 +7,6 @@ pub data Entry {
   news: News<Int>,
   allowed_sends: Int,
   sends: Int = 0,
-  holders: List<Int> = [],
   speakers: List<Int> = [],
   started: MonotonicTime,
   wait: Duration,
@@ -15,7 +14,16 @@ pub data Entry {
   deadline: MonotonicTime? = none,
 }
 
-pub data Model { settings: Settings, entries: List<Entry> = [] }
+// The user has reported that a peer has this version.
+pub data Report { peer: Int, subject: Int, version: u64 }
+
+pub data Model { settings: Settings, entries: List<Entry> = [], reports: List<Report> = [] }
+
+pub fn Model.is_known_to_have(self, peer: Int, news: News<Int>) -> Bool {
+  @reports.any(report => {
+    report.peer == peer and report.subject == news.subject and report.version >= news.version
+  })
+}
 
 pub fn Model.entry(self, subject: Int) -> edit Entry? {
   @entries.first_where(entry => entry.news.subject == subject)
@@ -42,16 +50,16 @@ pub fn Model.queue(
   }
 
   if @size_of(news) > @settings.timer_room { return none }
-  @forget(news.subject)
+  @entries.retain(entry => entry.news.subject != news.subject)
   @entries.push(Entry { news, allowed_sends, started: now, wait: @settings.first_wait })
   :newer
 }
 
 pub fn Model.hear(edit self, peer: Int, news: News<Int>, now: MonotonicTime) -> Freshness? {
   freshness = try @queue(news, now, @settings.allowed_sends)
+  @acknowledge(peer, news.subject, news.version)
   for edit entry in @entries {
     if entry.news.subject == news.subject and entry.news.version == news.version {
-      entry.holders.push(peer)
       entry.speakers.push_unique(peer)
     }
   }
@@ -60,18 +68,15 @@ pub fn Model.hear(edit self, peer: Int, news: News<Int>, now: MonotonicTime) -> 
 }
 
 pub fn Model.acknowledge(edit self, peer: Int, subject: Int, version: u64) {
-  if edit @entry(subject) is some(entry) and entry.news.version <= version {
-    entry.holders.push(peer)
-  }
+  @reports.push(Report { peer, subject, version })
 }
 
 pub fn Model.forget(edit self, subject: Int) {
   @entries.retain(entry => entry.news.subject != subject)
+  @reports.retain(report => report.subject != subject)
 }
 
-pub fn Model.forget_peer(edit self, peer: Int) {
-  for edit entry in @entries { entry.holders.retain(holder => holder != peer) }
-}
+pub fn Model.forget_peer(edit self, peer: Int) { @reports.retain(report => report.peer != peer) }
 
 pub fn Model.back_off(edit self, subject: Int, now: MonotonicTime) {
   edit entry = @entry(subject) else panic("no such subject")
@@ -95,7 +100,7 @@ pub fn Model.pack(
 
   for entry in line {
     fits = packet.sum(news => @size_of(news)) + @size_of(entry.news) <= room
-    if fits and not entry.holders.has(recipient) { packet.push(entry.news) }
+    if fits and not @is_known_to_have(recipient, entry.news) { packet.push(entry.news) }
   }
 
   for news in packet {
