@@ -20,7 +20,6 @@
 - A timer's packet starts with the item whose timer ran out first, even if others are less repeated. The rest of it is filled as any packet is.
 - If two payloads have the same subject and version, the first is kept.
 - Hearing older news from a peer changes nothing, and doesn't hurry the timer.
-- An acknowledgment is only about the item that's waiting. It isn't remembered for news that comes later.
 - A peer that's forgotten still counts toward suppressing the items that it has said, and can't count twice.
 - A negative room gives an empty packet. A room over `timer_room` is used in full.
 - A timer whose deadline is `MonotonicTime.distant_future()` never runs out.

@@ -36,12 +36,12 @@ demo/member.stet is a whole member of a group, with a packet format, to start fr
 |-|-|
 | `queue(news, now)` | Queues your own news if it's newer, and returns `:newer`, `:same` or `:older`. |
 | `hear(peer, news, now)` | Does the same for what a peer said, and notes that the peer has it and has repeated it. |
-| `acknowledge(peer, subject, version)` | Notes that a peer has the waiting item, without counting a repeat. |
+| `acknowledge(peer, subject, version)` | Notes that a peer has that version, without counting a repeat. It isn't sent that or an older one, even if the news only reaches you later. |
 | `pack(recipient, room, now)` | Returns the news to attach to a packet with `room` bytes to spare, and counts it as sent. |
 | `next_deadline()` | Says when to call `pack_overdue` next. |
 | `pack_overdue(peers, now)` | Returns a packet and its recipient if a timer has run out. Call it until it returns none. |
 | `forget_peer(peer)` | Forgets what a peer is known to have, for when it restarts. |
-| `forget(subject)` | Drops a subject's item and its version. |
+| `forget(subject)` | Drops a subject's item, its version and its acknowledgments. |
 | `version`, `freshness`, `sends_left`, `waiting_count` | Read the state. |
 
 | Setting | Default | Meaning |
@@ -55,8 +55,8 @@ demo/member.stet is a whole member of a group, with a packet format, to start fr
 ## What to watch for
 - **Gossip can miss a member.** In the demo's group, the defaults miss fewer than 1 in 10,000, and 8 sends with a `quiet_after` of 4 miss about 6 in 1,000. If everyone has to hear, compare whole states now and then too.
 - **Sending an item doesn't mean that it arrived,** so one busy link can use up all of its sends. Call `acknowledge` when you learn that a packet arrived, or straight after `pack` on a reliable link.
-- **Each subject's version is kept until you `forget` it,** so that an echo can't restart a rumor. So is an item that all your peers have, if they're too few to suppress it. Its timer keeps running, and sends nothing.
-- **It believes what it's told.** Check who sent a packet before you call `hear`.
+- **Each subject's version is kept until you `forget` it,** so that an echo can't restart a rumor. So is an item that all your peers have, if they're too few to suppress it. Its timer keeps running, and sends nothing. An acknowledgment of a version that you haven't seen is kept until you see it, or forget the subject or the peer.
+- **It believes what it's told.** Check who sent a packet before you call `hear` or `acknowledge`.
 
 With 100,000 items waiting, hearing or sending one takes about 2 µs. Packing also steps over the items that the recipient has, which takes 10 to 20 ms if it has all of them.
 
@@ -69,6 +69,7 @@ With 100,000 items waiting, hearing or sending one takes about 2 µs. Packing al
 
 **Packets**
 - A packet's payloads and their overhead fit in its room. It has only the newest versions, none twice, and nothing that the recipient is known to have.
+- A peer that has acknowledged a version is never sent that or an older one, whether the acknowledgment or the news came first, until you forget the peer or the subject.
 - `pack` puts the least sent items first. Ties go to the one that the fewest peers have said, then to the largest, and then to the oldest. It leaves out an item that the recipient may lack only if that doesn't fit beside the packet's items that go before it.
 - A timer's packet starts with the item whose timer ran out first, of those that some peer may lack. The rest of it is filled as `pack` would fill it.
 
@@ -79,7 +80,7 @@ With 100,000 items waiting, hearing or sending one takes about 2 µs. Packing al
 - `new` starts its random generator from your seed, if that fits in a u64. Any other is first folded into one.
 
 **Where the proofs stop**
-- They're checked for subjects and peers that are both Text, both Int or both u16. The two about a whole run of calls, in proved.stet, are for Text.
+- They're checked for subjects and peers that are both Text, both Int or both u16. The three about a whole run of calls, in proved.stet, are for Text.
 - They're about calls that return. The package's own indexes and sums can't fail, apart from the count of items ever queued, which would have to reach 2^56. Stet's libraries aren't proved free of panics here.
 - A deadline of `MonotonicTime.distant_future()` never counts as overdue.
 - They don't cover the demo, your packet format, or whether a packet arrives.
@@ -87,6 +88,7 @@ With 100,000 items waiting, hearing or sending one takes about 2 µs. Packing al
 ## What's only tested
 - **Randomness:** that different seeds give different deadlines and recipients, that every bit of a seed counts, and that the draws are even.
 - **The defaults:** their values, and how many members they miss. test/reach.stet repeats that measure in the demo's group of 50, which loses a tenth of its packets. Other groups will differ.
+- **Memory:** that an early acknowledgment is dropped once its news has arrived.
 - **Speed:** that a nearly full packet skips the items that are too large, and that queuing, hearing, acknowledging, forgetting a subject and finding the next timer don't visit every item. tests/large.tests runs out of time if one does. test/large_backlog.stet prints the times above, and fails only if an item costs 100 times what it does in a small backlog.
 
 Random runs of calls are also compared with a plain model, in tests/model.tests.

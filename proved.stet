@@ -86,6 +86,8 @@ pub fn is_told_again(
 
   rumors.acknowledge(holder, subject, version)
   for (now, call) in calls {
+    invariant rumors.spares(holder, subject, version)
+
     var told = List<News<Text>>()
     match call {
       :queue(news) => _ = rumors.queue(news, now) catch _ { continue }

@@ -5,6 +5,7 @@ pub module
 must only panic explicitly
 
 import random { Rng }
+import ./ahead { Ahead }
 import ./backlog { Backlog }
 import ./item { Item }
 import ./timer { Timer }
@@ -53,6 +54,7 @@ pub type Rumors<Subject: Key + Copy + Owned, Peer: Key + Copy + Owned> {
   // A version outlives its item, or a late echo would start the rumor all over again.
   versions: Map<Subject, u64>,
   backlog: Backlog<Subject, Peer>,
+  ahead: Ahead<Subject, Peer>,
   rng: Rng,
   next_serial: Size = 0,
 }
@@ -74,13 +76,25 @@ pub type Rumors<Subject: Key + Copy + Owned, Peer: Key + Copy + Owned> {
       }
     }
   }
+  // Only an acknowledgment puts a peer ahead of us, and it stays so until we've seen its version.
+  claim every pub method except [acknowledge, forget, forget_peer] { @only_caught_up(old self) }
 
 // Give each member of a group its own seed, or their timers will all run out together.
 pub fn Rumors.new(settings: Settings, seed: i128) -> Rumors<Subject, Peer> {
   claim result.settings == settings and result.versions.is_empty() and result.waiting_count() == 0
+  claim every peer: Peer, subject: Subject, version: u64 {
+    not result.is_ahead(peer, subject, version)
+  }
+
   claim identical(result.rng, random.new(fold_seed(seed)))
 
-  Rumors { settings, versions: Map(), backlog: Backlog.new(), rng: random.new(fold_seed(seed)) }
+  Rumors {
+    settings,
+    versions: Map(),
+    backlog: Backlog.new(),
+    ahead: Ahead.new(),
+    rng: random.new(fold_seed(seed)),
+  }
 }
 
 // random.new only looks at a seed's low half. The high half is scrambled before it's mixed in, so
@@ -134,14 +148,17 @@ pub fn Rumors.queue(
   // Older, repeated or refused news changes nothing.
   claim if fails or not is_newer { identical(self, old self) }
 
-  // Newer news is what waits now, with all of its sends, and nobody is taken to have it.
+  // Newer news is what waits now, with all of its sends.
   claim if succeeds and is_newer {
     @is_waiting(given)
       and @sends_left(given.subject) == (allowed_sends else @settings.allowed_sends)
   }
 
+  // Just those peers are taken to have it that have already acknowledged it.
   claim if succeeds and is_newer {
-    @item(given.subject) is some(item) and item.holders.is_empty() and item.speakers.is_empty()
+    @item(given.subject) is some(item) and item.speakers.is_empty() and every peer: Peer {
+      item.holders.has(peer) == (old self).is_ahead(peer, given.subject, given.version)
+    }
   }
 
   claim if succeeds and is_newer { @is_fresh(given.subject, now) }
@@ -163,6 +180,7 @@ pub fn Rumors.queue(
     size,
     allowed_sends: allowed_sends else @settings.allowed_sends,
     timer: Timer.start(@settings.first_wait, now, edit @rng),
+    holders: @ahead.catch_up(subject, version),
   })
 
   @next_serial += 1
@@ -215,7 +233,10 @@ pub fn Rumors.hear(
 
   // The peer is the only one added to those who have said it, and a repeat changes nothing else.
   claim if succeeds and result == :newer and @item(given.subject) is some(item) {
-    item.speakers.size == 1 and item.holders.size == 1
+    item.speakers.size == 1 and every other: Peer {
+      other == peer
+        or item.holders.has(other) == (old self).is_ahead(other, given.subject, given.version)
+    }
   }
 
   claim if succeeds and result == :same and @item(given.subject) is some(item) {
@@ -247,9 +268,9 @@ fn Rumors.count_speaker(edit self, peer: Peer, subject: Subject) {
   if item.speakers.size < @settings.quiet_after { @backlog.put(subject, item) }
 }
 
-// Reports that a peer has this version, as when it acknowledges a packet. It won't be sent the
-// waiting item, unless that's newer. This doesn't count toward quiet_after, since the peer may not
-// have told anyone.
+// Reports that a peer has this version, as when it acknowledges a packet. It won't be sent that
+// version or an older one, even if the news only reaches you later. This doesn't count toward
+// quiet_after, since the peer may not have told anyone.
 pub fn Rumors.acknowledge(edit self, peer: Peer, subject: Subject, version: u64) {
   claim if @item(subject) is some(item) {
     (old self).item(subject) is some(was)
@@ -257,16 +278,30 @@ pub fn Rumors.acknowledge(edit self, peer: Peer, subject: Subject, version: u64)
   }
 
   claim @changed_only_holder(peer, old self) and @changed_only(subject, old self)
+  claim every other: Peer, about: Subject, unseen: u64 {
+    @is_ahead(other, about, unseen)
+      == ((old self).is_ahead(other, about, unseen)
+        or (other == peer
+          and about == subject
+          and unseen <= version
+          and @is_unseen(subject, unseen)))
+  }
 
   @backlog.add_holder(peer, subject, version)
+  if @freshness(subject, version) == :newer { @ahead.add(peer, subject, version) }
 }
 
 // Forgets what a peer is known to have. Call it when the peer restarts.
 pub fn Rumors.forget_peer(edit self, peer: Peer) {
   claim every _, item in @backlog.items { not item.holders.has(peer) }
   claim @changed_only_holder(peer, old self)
+  claim every other: Peer, subject: Subject, version: u64 {
+    @is_ahead(other, subject, version)
+      == (other != peer and (old self).is_ahead(other, subject, version))
+  }
 
   @backlog.remove_holder(peer)
+  @ahead.forget_peer(peer)
 }
 
 // Returns the news to attach to a packet that has this many bytes to spare, and counts it as sent.
@@ -538,8 +573,13 @@ fn Rumors.wait_again(edit self, subject: Subject, take item: Item<Peer>, now: Mo
 // until old news about it has died out, or that will be taken for new.
 pub fn Rumors.forget(edit self, subject: Subject) {
   claim @version(subject) is none and @changed_only(subject, old self)
+  claim every peer: Peer, other: Subject, version: u64 {
+    @is_ahead(peer, other, version)
+      == (other != subject and (old self).is_ahead(peer, other, version))
+  }
 
   @versions.swap_remove(subject)
+  @ahead.forget(subject)
   _ = @backlog.remove(subject)
 }
 
@@ -556,6 +596,32 @@ internal spec fn Rumors.is_owed(self, subject: Subject, peers: [Peer], now: Mono
   @item(subject) is some(item)
     and item.timer.has_run_out(now)
     and peers.any(peer => not item.holders.has(peer))
+}
+
+spec fn Rumors.is_unseen(self, subject: Subject, version: u64) -> Bool {
+  not (@version(subject) is some(seen) and seen >= version)
+}
+
+// The peer has acknowledged this version or a newer one, and we've yet to see either.
+spec fn Rumors.is_ahead(self, peer: Peer, subject: Subject, version: u64) -> Bool {
+  @is_unseen(subject, version) and @ahead.has(peer, subject, version)
+}
+
+// The same peers are ahead as before, apart from those whose versions have now been seen.
+spec fn Rumors.only_caught_up(self, before: Rumors<Subject, Peer>) -> Bool {
+  every peer: Peer, subject: Subject, version: u64 {
+    @is_ahead(peer, subject, version)
+      == (before.is_ahead(peer, subject, version) and @is_unseen(subject, version))
+  }
+}
+
+// The peer won't be sent this version or an older one, whether that's waiting or still to come.
+internal spec fn Rumors.spares(self, peer: Peer, subject: Subject, version: u64) -> Bool {
+  (if @item(subject) is some(item) and item.version <= version {
+    item.holders.has(peer)
+  } else {
+    true
+  }) and (not @is_unseen(subject, version) or @is_ahead(peer, subject, version))
 }
 
 spec fn Rumors.may_wait(self, subject: Subject, item: Item<Peer>) -> Bool {
