@@ -203,15 +203,17 @@ pub fn Rumors.hear(
   claim if succeeds { result == freshness_before }
   claim if fails or result == :older { identical(self, old self) }
 
+  // The next version is still news, even if this call has suppressed the item.
+  claim if succeeds and result != :older { @version(given.subject) == given.version }
+
   // Newer news waits with all of its sends, unless one peer is enough to suppress it.
   claim if succeeds and result == :newer {
-    @version(given.subject) == given.version
-      and if @settings.quiet_after == 1 {
-        @sends_left(given.subject) == 0
-      } else {
-        @is_waiting(given)
-          and @sends_left(given.subject) == (allowed_sends else @settings.allowed_sends)
-      }
+    if @settings.quiet_after == 1 {
+      @sends_left(given.subject) == 0
+    } else {
+      @is_waiting(given)
+        and @sends_left(given.subject) == (allowed_sends else @settings.allowed_sends)
+    }
   }
 
   claim if succeeds and result == :newer and @settings.quiet_after > 1 {
