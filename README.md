@@ -54,11 +54,12 @@ demo/member.stet is a whole member of a group, with a packet format, to start fr
 
 ## What to watch for
 - **Gossip can miss a member.** In the demo's group, the defaults miss fewer than 1 in 10,000, and 8 sends with a `quiet_after` of 4 miss about 6 in 1,000. If everyone has to hear, compare whole states now and then too.
-- **Sending an item doesn't mean that it arrived,** so one busy link can use up all of its sends. Call `acknowledge` when you learn that a packet arrived, or straight after `pack` on a reliable link.
-- **Each subject's version is kept until you `forget` it,** so that an echo can't restart a rumor. So is an item that all your peers have, if they're too few to suppress it. Its timer keeps running, and sends nothing. An acknowledgment of a version that you haven't seen is kept until you see it, or forget the subject or the peer.
+- **Sending an item doesn't mean that it arrived,** so one busy link can use up all of its sends, and three members in a busy ring can keep a rumor from everyone else. Call `acknowledge` when you learn that a packet arrived, or straight after `pack` on a reliable link.
+- **An item that all your peers have waits for a new peer,** if it has sends left and isn't suppressed. Its timer keeps running and sends nothing, so a loop that waits for `next_deadline` to be none, like the example's, never ends. With the defaults, that happens to every item in a group of 10 that acknowledges its packets. To avoid it, keep `allowed_sends + quiet_after` within the group's size, and only report acknowledgments of your own packets.
+- **Each subject's version is kept until you `forget` it,** so that an echo can't restart a rumor. An acknowledgment of a version that you haven't seen is kept until you see it, or forget the subject or the peer.
 - **It believes what it's told.** Check who sent a packet before you call `hear` or `acknowledge`.
 
-With 100,000 items waiting, hearing or sending one takes about 2 µs. Packing also steps over the items that the recipient has, which takes 10 to 20 ms if it has all of them.
+With 100,000 items waiting, hearing or sending one takes about 2 µs. Packing also steps over the items that the recipient has, which takes 10 to 20 ms if it has all of them. That's for each packet, so hearing 40,000 items from one peer and replying after each takes about 12 s.
 
 ## What's proved
 **News**
