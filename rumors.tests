@@ -270,6 +270,43 @@ test "a timer's packet stays within timer_room, and larger news is refused" {
   expect rumors.queue(news("a", 2, size: 22), start) == :newer
 }
 
+test "newer news that's heard but too large stops the older, and counts as seen" {
+  var rumors = new_rumors(Settings {})
+  _ = rumors.queue(news("door", 1), start)
+  large = news("door", 3, size: 1300)
+  expect rumors.hear("ann", large, start) fails TooLarge { size: 1300, timer_room: 1200 }
+  expect rumors.pack("ann", 100, start) == []
+  expect rumors.version("door") == 3
+  expect rumors.waiting_count() == 0 and rumors.next_deadline() is none
+
+  expect rumors.hear("bob", news("door", 2), start) == :older
+  expect rumors.hear("bob", news("door", 2, size: 1300), start) == :older
+  expect rumors.hear("bob", large, start) == :same
+  expect rumors.hear("bob", news("door", 3), start) == :same
+  expect rumors.queue(news("door", 3), start) == :same
+  expect rumors.waiting_count() == 0
+
+  expect rumors.hear("bob", news("door", 4), start) == :newer and rumors.sends_left("door") == 12
+}
+
+test "our own news that's too large can be shortened and queued again" {
+  var rumors = new_rumors(Settings {})
+  _ = rumors.queue(news("door", 1), start)
+  expect rumors.queue(news("door", 3, size: 1201), start) fails TooLarge { .. }
+  expect rumors.version("door") == 1 and rumors.sends_left("door") == 12
+  expect rumors.queue(news("door", 3, size: 1200), start) == :newer
+}
+
+test "an acknowledgment of a later version outlasts news that's too large" {
+  var rumors = new_rumors(Settings {})
+  rumors.acknowledge("bob", "door", 4)
+  expect rumors.hear("ann", news("door", 3, size: 1201), start) fails TooLarge { .. }
+  expect rumors.version("door") == 3
+  expect rumors.queue(news("door", 4), start) == :newer
+  expect rumors.pack("bob", 100, start) == []
+  expect rumors.pack("ann", 100, start) == [news("door", 4)]
+}
+
 test "a refusal names both sizes" {
   expect "{TooLarge { size: 25, timer_room: 24 }}"
     == "the news takes 25 bytes, but timer_room is 24"
