@@ -111,6 +111,51 @@ pub fn is_told_again(
   false
 }
 
+// Hears some news, makes the calls, and returns whether anything older about its subject was sent
+// or called newer. It leaves out calls that forget the subject.
+pub fn spreads_stale_news(
+  edit rumors: Rumors<Text, Text>,
+  speaker: Text,
+  heard: News<Text>,
+  heard_at: MonotonicTime,
+  calls: [(MonotonicTime, Call)],
+) -> Bool {
+  // It makes no difference whether the news was too large.
+  claim not result
+
+  _ = rumors.hear(speaker, heard, heard_at) catch _ {}
+  for (now, call) in calls {
+    invariant rumors.version(heard.subject) is some(newest) and newest >= heard.version
+
+    if call is :forget(subject) and subject == heard.subject { continue }
+    spread = make_call(edit rumors, call, now)
+    if spread.any(news => news.subject == heard.subject and news.version < heard.version) {
+      return true
+    }
+  }
+
+  false
+}
+
+// Returns the news that the call sent, or called newer.
+fn make_call(edit rumors: Rumors<Text, Text>, call: Call, now: MonotonicTime) -> List<News<Text>> {
+  match call {
+    :queue(news) => if (rumors.queue(news, now) catch _ { return [] }) == :newer { return [news] }
+    :hear(peer, news) => if (rumors.hear(peer, news, now) catch _ { return [] }) == :newer {
+      return [news]
+    }
+    :acknowledge(peer, subject, version) => rumors.acknowledge(peer, subject, version)
+    :pack(peer, room) => return rumors.pack(peer, room, now)
+    :pack_overdue(peers) => if rumors.pack_overdue(peers, now) is some(packet) {
+      return packet.news
+    }
+    :forget_peer(peer) => rumors.forget_peer(peer)
+    :forget(subject) => rumors.forget(subject)
+  }
+
+  []
+}
+
 fn carries(packet: [News<Text>], subject: Text) -> Bool {
   packet.any(news => news.subject == subject)
 }

@@ -8,6 +8,7 @@ pub data Entry {
   allowed_sends: Int,
   sends: Int = 0,
   speakers: List<Int> = [],
+  is_dropped: Bool = false,
   started: MonotonicTime,
   wait: Duration,
   // Deadlines are random, so the test copies the real one here, and checks that it stays the same.
@@ -31,7 +32,9 @@ pub fn Model.entry(self, subject: Int) -> edit Entry? {
 
 pub fn Model.waiting(self) -> List<Entry> {
   @entries.filter(entry => {
-    entry.sends < entry.allowed_sends and entry.speakers.size < @settings.quiet_after
+    not entry.is_dropped
+      and entry.sends < entry.allowed_sends
+      and entry.speakers.size < @settings.quiet_after
   })
 }
 
@@ -50,13 +53,27 @@ pub fn Model.queue(
   }
 
   if @size_of(news) > @settings.timer_room { return none }
-  @entries.retain(entry => entry.news.subject != news.subject)
-  @entries.push(Entry { news, allowed_sends, started: now, wait: @settings.first_wait })
+  @replace(news, now, allowed_sends)
   :newer
 }
 
+fn Model.replace(edit self, news: News<Int>, now: MonotonicTime, allowed_sends: Int) {
+  @entries.retain(entry => entry.news.subject != news.subject)
+  @entries.push(Entry { news, allowed_sends, started: now, wait: @settings.first_wait })
+}
+
+fn Model.drop_item(edit self, subject: Int) {
+  edit entry = @entry(subject) else panic("no such subject")
+  entry.is_dropped = true
+}
+
 pub fn Model.hear(edit self, peer: Int, news: News<Int>, now: MonotonicTime) -> Freshness? {
-  freshness = try @queue(news, now, @settings.allowed_sends)
+  freshness = @queue(news, now, @settings.allowed_sends)
+  if freshness is none {
+    @replace(news, now, @settings.allowed_sends)
+    @drop_item(news.subject)
+  }
+
   @acknowledge(peer, news.subject, news.version)
   for edit entry in @entries {
     if entry.news.subject == news.subject and entry.news.version == news.version {
