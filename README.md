@@ -35,7 +35,7 @@ demo/member.stet is a whole member of a group, with a packet format, to start fr
 | Call | What it does |
 |-|-|
 | `queue(news, now)` | Queues your own news if it's newer, and returns `:newer`, `:same` or `:older`. |
-| `hear(peer, news, now)` | Does the same for what a peer said, and notes that the peer has it and has repeated it. |
+| `hear(peer, news, now)` | Does the same for what a peer said, and notes that the peer has it and has repeated it. Newer news counts as seen even if it's too large. |
 | `acknowledge(peer, subject, version)` | Notes that a peer has that version, without counting a repeat. It isn't sent that or an older one, even if the news only reaches you later. |
 | `pack(recipient, room, now)` | Returns the news to attach to a packet with `room` bytes to spare, and counts it as sent. |
 | `next_deadline()` | Says when to call `pack_overdue` next. |
@@ -56,6 +56,7 @@ demo/member.stet is a whole member of a group, with a packet format, to start fr
 - **Gossip can miss a member.** In the demo's group, the defaults miss fewer than 1 in 10,000, and 8 sends with a `quiet_after` of 4 miss about 6 in 1,000. If everyone has to hear, compare whole states now and then too.
 - **Sending an item doesn't mean that it arrived,** so one busy link can use up all of its sends, and three members in a busy ring can keep a rumor from everyone else. Call `acknowledge` when you learn that a packet arrived, or straight after `pack` on a reliable link.
 - **An item that all your peers have waits for a new peer,** if it has sends left and isn't suppressed. Its timer keeps running and sends nothing, so a loop that waits for `next_deadline` to be none, like the example's, never ends. With the defaults, that happens to every item in a group of 10 that acknowledges its packets. To avoid it, keep `allowed_sends + quiet_after` within the group's size, and only report acknowledgments of your own packets.
+- **`TooLarge` from `hear` means that the news was newer,** so act on it then. It's never passed on, but its version counts as seen, and any older item about its subject is dropped. `TooLarge` from `queue` changes nothing, so you can shorten your news and try the same version again.
 - **Each subject's version is kept until you `forget` it,** so that an echo can't restart a rumor. An acknowledgment of a version that you haven't seen is kept until you see it, or forget the subject or the peer.
 - **It believes what it's told.** Check who sent a packet before you call `hear` or `acknowledge`.
 
@@ -63,7 +64,8 @@ With 100,000 items waiting, hearing or sending one takes about 2 µs. Packing al
 
 ## What's proved
 **News**
-- Newer news replaces older, and starts with all of its sends and a timer at `first_wait`. Older, repeated or refused news displaces nothing, and a subject's version never goes down unless you `forget` it.
+- Newer news replaces older, and starts with all of its sends and a timer at `first_wait`. Older or repeated news displaces nothing, and nor does news that `queue` refuses. A subject's version never goes down unless you `forget` it.
+- Once you've heard a version, whatever its size, nothing older about that subject is sent or called newer, until you forget the subject. If `hear` refuses it, nothing about the subject waits until a higher version comes.
 - Each packet that carries an item costs it exactly one send, and it waits until it has none left, unless it's replaced, suppressed or forgotten.
 - An item is suppressed exactly when `quiet_after` different peers have said it.
 - Without newer news, no call revives an item, gives it back a send or shortens its wait. After `forget`, any news about that subject counts as newer.

@@ -189,6 +189,7 @@ pub fn Rumors.queue(
 
 // Reports news that a peer said, whether to you or to someone else. Newer news is queued, to be
 // passed on. Unless it's older, the peer is then known to have it, and counts toward quiet_after.
+// Newer news that's too large fails, but its version counts as seen, and any older item is dropped.
 pub fn Rumors.hear(
   edit self,
   peer: Peer,
@@ -201,10 +202,13 @@ pub fn Rumors.hear(
 
   claim fails == (freshness_before == :newer and @size_of(given) > @settings.timer_room)
   claim if succeeds { result == freshness_before }
-  claim if fails or result == :older { identical(self, old self) }
+  claim if freshness_before == :older { identical(self, old self) }
 
-  // The next version is still news, even if this call has suppressed the item.
-  claim if succeeds and result != :older { @version(given.subject) == given.version }
+  // News that's too large leaves nothing to send about its subject.
+  claim if fails { @item(given.subject) is none }
+
+  // The next version is still news, even if this call has suppressed or refused the item.
+  claim if freshness_before != :older { @version(given.subject) == given.version }
 
   // Newer news waits with all of its sends, unless one peer is enough to suppress it.
   claim if succeeds and result == :newer {
@@ -257,8 +261,15 @@ pub fn Rumors.hear(
 
   claim @changed_only(given.subject, old self)
 
-  subject = news.subject
-  freshness = @queue(news, now, allowed_sends)
+  (subject, version) = (news.subject, news.version)
+  freshness = @queue(news, now, allowed_sends) catch refusal {
+    // We can't pass it on, but it has still made what we hold out of date.
+    @versions[subject] = version
+    _ = @backlog.remove(subject)
+    _ = @ahead.catch_up(subject, version)
+    fail refusal
+  }
+
   if freshness != :older { @count_speaker(peer, subject) }
   freshness
 }

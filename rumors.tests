@@ -265,9 +265,10 @@ test "a timer's packet stays within timer_room, and larger news is refused" {
   expect rumors.pack_overdue(["ann"], start + 1s)?.news.size == 2
 
   expect rumors.queue(news("a", 2, size: 23), start) fails TooLarge { size: 25, timer_room: 24 }
-  expect rumors.hear("ann", news("a", 2, size: 23), start) fails TooLarge { .. }
   expect rumors.version("a") == 1
   expect rumors.queue(news("a", 2, size: 22), start) == :newer
+  expect rumors.hear("ann", news("a", 3, size: 23), start) fails TooLarge { size: 25, .. }
+  expect rumors.version("a") == 3
 }
 
 test "newer news that's heard but too large stops the older, and counts as seen" {
@@ -305,6 +306,13 @@ test "an acknowledgment of a later version outlasts news that's too large" {
   expect rumors.queue(news("door", 4), start) == :newer
   expect rumors.pack("bob", 100, start) == []
   expect rumors.pack("ann", 100, start) == [news("door", 4)]
+}
+
+test "an early acknowledgment is dropped when its news arrives, even if that's too large" {
+  var rumors = new_rumors(Settings {})
+  rumors.acknowledge("bob", "door", 3)
+  _ = rumors.hear("ann", news("door", 3, size: each(10, 1201)), start) catch _ {}
+  expect rumors.ahead == Ahead.new()
 }
 
 test "a refusal names both sizes" {
