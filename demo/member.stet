@@ -64,9 +64,10 @@ pub fn Member.receive(edit self, bytes: [u8], now: MonotonicTime) {
     payload = packet.bytes(packet.be16())
     var fields = cursor.new(payload)
     (subject, version) = (fields.be16(), fields.be64())
-    if @rumors.hear(sender, News { subject, version, payload }, now) == :newer {
-      @statuses[subject] = fields.rest.utf8_lossy()
-    }
+
+    // Only newer news is refused as too large, and it won't be called newer when it comes again.
+    freshness = @rumors.hear(sender, News { subject, version, payload }, now) catch _ { :newer }
+    if freshness == :newer { @statuses[subject] = fields.rest.utf8_lossy() }
   }
 }
 
