@@ -1,5 +1,5 @@
 # rumors
-Holds news until it can ride on a packet that you're sending anyway, as the members of a gossiping group do. Each item is sent a limited number of times, the least repeated go first, and an item goes quiet once enough peers have said it. One that finds no ride gets a packet of its own from a timer that backs off.
+Holds news until it can ride on a packet that you're sending anyway, as the members of a gossiping group do. Each item is sent a limited number of times, the least repeated go first, and an item goes quiet once enough peers have said it. One that finds no ride gets a packet of its own from a timer that backs off, or retires if every peer has it by then.
 
 The package does no input or output. You pass in the time and send the packets, in your own format.
 
@@ -39,7 +39,7 @@ demo/member.stet is a whole member of a group, with a packet format, to start fr
 | `acknowledge(peer, subject, version)` | Notes that a peer has that version, without counting a repeat. It isn't sent that or an older one, even if the news only reaches you later. |
 | `pack(recipient, room, now)` | Returns the news to attach to a packet with `room` bytes to spare, and counts it as sent. |
 | `next_deadline()` | Says when to call `pack_overdue` next. |
-| `pack_overdue(peers, now)` | Returns a packet and its recipient if a timer has run out. Call it until it returns none. |
+| `pack_overdue(peers, now)` | Returns a packet and its recipient if a timer has run out, and retires overdue items that every peer has. Give it all of your peers, and call it until it returns none. |
 | `forget_peer(peer)` | Forgets what a peer is known to have, for when it restarts. |
 | `forget(subject)` | Drops a subject's item, its version and its acknowledgments. |
 | `version`, `freshness`, `sends_left`, `waiting_count` | Read the state. |
@@ -55,7 +55,7 @@ demo/member.stet is a whole member of a group, with a packet format, to start fr
 ## What to watch for
 - **Gossip can miss a member.** In the demo's group, the defaults miss fewer than 1 in 10,000, and 8 sends with a `quiet_after` of 4 miss about 6 in 1,000. If everyone has to hear, compare whole states now and then too.
 - **Sending an item doesn't mean that it arrived,** so one busy link can use up all of its sends, and three members in a busy ring can keep a rumor from everyone else. Call `acknowledge` when you learn that a packet arrived, or straight after `pack` on a reliable link.
-- **An item that all your peers have waits for a new peer,** if it has sends left and isn't suppressed. Its timer keeps running and sends nothing, so a loop that waits for `next_deadline` to be none, like the example's, never ends. With the defaults, that happens to every item in a group of 10 that acknowledges its packets. To avoid it, keep `allowed_sends + quiet_after` within the group's size, and only report acknowledgments of your own packets.
+- **The list that you give `pack_overdue` has to be all of your peers.** If an item's timer has run out and everyone in the list is known to have it, it's suppressed and retires unsent. A peer that you leave out, or that comes later, isn't told. Until then the item can still ride to a new peer. An empty list retires nothing, and the timer backs off.
 - **`TooLarge` from `hear` means that the news was newer,** so act on it then. It's never passed on, but its version counts as seen, and any older item about its subject is dropped. `TooLarge` from `queue` changes nothing, so you can shorten your news and try the same version again.
 - **Each subject's version is kept until you `forget` it,** so that an echo can't restart a rumor. An acknowledgment of a version that you haven't seen is kept until you see it, or forget the subject or the peer.
 - **It believes what it's told.** Check who sent a packet before you call `hear` or `acknowledge`.
@@ -67,7 +67,7 @@ With 100,000 items waiting, hearing or sending one takes about 2 µs. Packing al
 - Newer news replaces older, and starts with all of its sends and a timer at `first_wait`. Older or repeated news displaces nothing, and nor does news that `queue` refuses. A subject's version never goes down unless you `forget` it.
 - Once you've heard a version, whatever its size, nothing older about that subject is sent or called newer, until you forget the subject. If `hear` refuses it, nothing about the subject waits until a higher version comes.
 - Each packet that carries an item costs it exactly one send, and it waits until it has none left, unless it's replaced, suppressed or forgotten.
-- An item is suppressed exactly when `quiet_after` different peers have said it.
+- An item is suppressed in just two ways: when `quiet_after` different peers have said it, and when `pack_overdue` finds it overdue and known to every one of at least one peer.
 - Without newer news, no call revives an item, gives it back a send or shortens its wait. After `forget`, any news about that subject counts as newer.
 
 **Packets**
@@ -77,9 +77,9 @@ With 100,000 items waiting, hearing or sending one takes about 2 µs. Packing al
 - A timer's packet starts with the item whose timer ran out first, of those that some peer may lack. The rest of it is filled as `pack` would fill it.
 
 **Timers**
-- A timer runs out in the second half of its wait. The wait doubles, up to `longest_wait`, and starts again each time the item is sent. It can also do so when it has run out and all the peers have the item. Nothing else moves a timer, apart from newer news.
+- A timer runs out in the second half of its wait. The wait doubles, up to `longest_wait`, and starts again each time the item is sent. It can also do so when it has run out and `pack_overdue` is given no peers. Nothing else moves a timer, apart from newer news.
 - `next_deadline` is the earliest of all the timers, and `pack_overdue` sends nothing before it.
-- `pack` and `pack_overdue` always come to an end, and so does calling `pack_overdue` with the same time until it returns none. By then it has sent every overdue item that one of the peers may lack, and no timer is left overdue.
+- `pack` and `pack_overdue` always come to an end, and so does calling `pack_overdue` with the same time until it returns none. By then it has sent every overdue item that one of the peers may lack, and retired the other overdue ones unless there are no peers. No timer is left overdue.
 - `new` starts its random generator from your seed, if that fits in a u64. Any other is first folded into one.
 
 **Where the proofs stop**

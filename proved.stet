@@ -37,7 +37,8 @@ pub fn count_sends(
       }
       :acknowledge(peer, about, version) => rumors.acknowledge(peer, about, version)
       :pack(peer, room) => if carries(rumors.pack(peer, room, now), subject) { sends += 1 }
-      :pack_overdue(peers) => if rumors.pack_overdue(peers, now) is some(packet)
+      :pack_overdue(peers) => if not rumors.is_needless(subject, peers, now)
+          and rumors.pack_overdue(peers, now) is some(packet)
           and carries(packet.news, subject) {
         sends += 1
       }
@@ -61,11 +62,20 @@ pub fn is_sent_by_timers(
   claim terminates
   claim if (old rumors).is_owed(subject, peers, now) { result }
 
+  // One that every peer has retires instead.
+  claim if (old rumors).is_needless(subject, peers, now) {
+    not result and rumors.sends_left(subject) == 0
+  }
+
   spec was_owed = rumors.is_owed(subject, peers, now)
+  spec was_needless = rumors.is_needless(subject, peers, now)
   var is_sent = false
   loop {
     decreases rumors.overdue_count(now)
     invariant if was_owed { is_sent or rumors.is_owed(subject, peers, now) }
+    invariant if was_needless {
+      not is_sent and (rumors.sends_left(subject) == 0 or rumors.is_needless(subject, peers, now))
+    }
 
     packet = rumors.pack_overdue(peers, now) else return is_sent
     if carries(packet.news, subject) { is_sent = true }

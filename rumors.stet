@@ -368,7 +368,8 @@ pub fn Rumors.next_deadline(self) -> MonotonicTime? {
 
 // Returns a packet for the item whose timer ran out first, and counts it as sent. Call it until it
 // returns none. The recipient is chosen at random from the peers that aren't known to have the
-// item, and other news rides along. If there's no such peer, the timer just backs off.
+// item, and other news rides along. An overdue item that they all have retires unsent, so the list
+// has to be all of your peers. If it's empty, the timer just backs off.
 pub fn Rumors.pack_overdue(edit self, peers: [Peer], now: MonotonicTime) -> Packet<Subject, Peer>? {
   claim terminates
   claim if result is some(packet) { (old self).size_of_all(packet.news) <= @settings.timer_room }
@@ -378,12 +379,12 @@ pub fn Rumors.pack_overdue(edit self, peers: [Peer], now: MonotonicTime) -> Pack
   }
 
   claim if result is some(packet) {
-    @counted(packet.news, old self)
+    @counted_or_retired(packet.news, old self, peers, now)
   } else {
-    @counted([], old self)
+    @counted_or_retired([], old self, peers, now)
   }
 
-  // What it sends backs off. So may an overdue item that all the peers have, and no other.
+  // What it sends backs off. So does an overdue item if there are no peers, and no other.
   claim every subject, item in @backlog.items {
     (old self).item(subject) is some(was)
       and if result is some(packet) and packet.news.any(news => news.subject == subject) {
@@ -420,6 +421,11 @@ pub fn Rumors.pack_overdue(edit self, peers: [Peer], now: MonotonicTime) -> Pack
     }
   }
 
+  // By then each of those has retired, unless there are no peers.
+  claim if result is none {
+    every subject, _ in @backlog.items { not (old self).is_needless(subject, peers, now) }
+  }
+
   // Each packet leaves fewer timers overdue, so it does return none in the end.
   claim if result is not none { @overdue_count(now) < (old self).overdue_count(now) }
 
@@ -431,7 +437,7 @@ pub fn Rumors.pack_overdue(edit self, peers: [Peer], now: MonotonicTime) -> Pack
   spec before = self
   loop {
     decreases @overdue_count(now)
-    invariant @counted([], before)
+    invariant @counted_or_retired([], before, peers, now)
     invariant @overdue_count(now) <= before.overdue_count(now)
     invariant every subject, item in @backlog.items {
       before.item(subject) is some(was)
@@ -439,28 +445,29 @@ pub fn Rumors.pack_overdue(edit self, peers: [Peer], now: MonotonicTime) -> Pack
         and (item.timer == was.timer or @was_put_off(item, was, peers, now))
     }
 
-    // This follows from the last one, but the proof is much quicker when it's said from both sides.
+    // This follows from those above, but the proof is much quicker when it's said from both sides.
     invariant every subject, was in before.backlog.items {
-      @item(subject) is some(item)
-        and (item.timer.deadline == was.timer.deadline or peers.all(peer => was.holders.has(peer)))
+      (@item(subject) is some(item) and item.timer.deadline == was.timer.deadline)
+        or peers.all(peer => was.holders.has(peer))
     }
 
     subject = try @backlog.next_turn()
     item = @backlog.items[subject]
     if not item.timer.has_run_out(now) { return none }
+    prove before.item(subject) is some(first) and first.timer == item.timer
     if @rng.choice(peers.filter(peer => not item.holders.has(peer))) is some(recipient) {
-      prove before.item(subject) is some(first) and first.timer == item.timer
       prove every _, was in before.backlog.items {
         item.timer.deadline <= was.timer.deadline or peers.all(peer => was.holders.has(peer))
       }
 
       spec ready = self
       packed = @pack_with_lead(subject, recipient, now)
-      proof ready.timers_do_not_affect_riders(before, packed, recipient)
+      proof ready.retiring_does_not_affect_riders(before, packed, recipient)
       return Packet { recipient, news: packed }
     }
 
-    @put_off(subject, now)
+    // A member that hasn't found its group yet has told nobody, so it keeps the item.
+    if peers.is_empty() { @put_off(subject, now) } else { @retire(subject) }
   }
 }
 
@@ -537,6 +544,20 @@ fn Rumors.put_off(edit self, subject: Subject, now: MonotonicTime) {
   @wait_again(subject, item, now)
 }
 
+// Drops an item without sending it, and keeps its version.
+fn Rumors.retire(edit self, subject: Subject) {
+  claim @item(subject) is none
+    and @changed_only(subject, old self)
+    and @changed_only_sends(old self)
+  claim every now: MonotonicTime {
+    if (old self).item(subject) is some(item) and item.timer.has_run_out(now) {
+      @overdue_count(now) < (old self).overdue_count(now)
+    }
+  }
+
+  _ = @backlog.remove(subject)
+}
+
 // Counts one send of an item that has been taken out, and puts it back unless that was its last.
 fn Rumors.send(
   edit self,
@@ -594,6 +615,15 @@ pub fn Rumors.forget(edit self, subject: Subject) {
   @versions.swap_remove(subject)
   @ahead.forget(subject)
   _ = @backlog.remove(subject)
+}
+
+// The subject's timer has run out, and every one of at least one peer is known to have its item.
+// Only proofs use this. It isn't a spec function since proved.stet chooses its calls by it.
+internal fn Rumors.is_needless(self, subject: Subject, peers: [Peer], now: MonotonicTime) -> Bool {
+  @backlog.items.get(subject) is some(item)
+    and item.timer.has_run_out(now)
+    and not peers.is_empty()
+    and peers.all(peer => item.holders.has(peer))
 }
 
 // The claims above are written in these terms, which are never compiled.
@@ -692,14 +722,39 @@ spec fn Rumors.may_send(self, packet: [News<Subject>], recipient: Peer) -> Bool 
 // Each item in the packet has one send fewer than before, and every other has just as many. Apart
 // from that, only timers have changed.
 spec fn Rumors.counted(self, packet: [News<Subject>], before: Rumors<Subject, Peer>) -> Bool {
+  @changed_only_sends(before) and every subject: Subject { @is_counted(subject, packet, before) }
+}
+
+// The same, except that an overdue item which all the peers have may have retired.
+spec fn Rumors.counted_or_retired(
+  self,
+  packet: [News<Subject>],
+  before: Rumors<Subject, Peer>,
+  peers: [Peer],
+  now: MonotonicTime,
+) -> Bool {
+  @changed_only_sends(before) and every subject: Subject {
+    @is_counted(subject, packet, before)
+      or (before.is_needless(subject, peers, now) and @item(subject) is none)
+  }
+}
+
+spec fn Rumors.is_counted(
+  self,
+  subject: Subject,
+  packet: [News<Subject>],
+  before: Rumors<Subject, Peer>,
+) -> Bool {
+  @sends_left(subject)
+    == before.sends_left(subject)
+      - (if packet.any(news => news.subject == subject) { 1 } else { 0 })
+}
+
+// Items may have been sent or have retired, and timers may have moved. Nothing else has changed.
+spec fn Rumors.changed_only_sends(self, before: Rumors<Subject, Peer>) -> Bool {
   @settings == before.settings
     and identical(@versions, before.versions)
     and @next_serial == before.next_serial
-    and (every subject: Subject {
-      @sends_left(subject)
-        == before.sends_left(subject)
-          - (if packet.any(news => news.subject == subject) { 1 } else { 0 })
-    })
     and every subject, item in @backlog.items {
       before.item(subject) is some(was)
         and identical(item, Item { ..was, sends: item.sends, timer: item.timer })
@@ -733,7 +788,7 @@ spec fn Rumors.was_put_off(
   now: MonotonicTime,
 ) -> Bool {
   was.timer.has_run_out(now)
-    and peers.all(peer => was.holders.has(peer))
+    and peers.is_empty()
     and item.timer.is_backed_off(was.timer, @settings.longest_wait, now)
     and not item.timer.has_run_out(now)
 }
@@ -808,16 +863,20 @@ spec fn Rumors.changed_only(self, subject: Subject, before: Rumors<Subject, Peer
   }
 }
 
-proof fn Rumors.timers_do_not_affect_riders(
+proof fn Rumors.retiring_does_not_affect_riders(
   self,
   before: Rumors<Subject, Peer>,
   packet: [News<Subject>],
   recipient: Peer,
 ) {
   require @settings == before.settings and @fills_behind_lead(packet, recipient)
-  require every news in packet { before.backlog.items.has(news.subject) }
+  require every news in packet { @backlog.items.has(news.subject) }
+  require every subject, item in @backlog.items {
+    before.item(subject) is some(was) and identical(item, was)
+  }
+
   require every subject, was in before.backlog.items {
-    @item(subject) is some(item) and identical(item, Item { ..was, timer: item.timer })
+    @backlog.items.has(subject) or was.holders.has(recipient)
   }
 
   claim before.fills_behind_lead(packet, recipient)

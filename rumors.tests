@@ -153,7 +153,10 @@ test "a peer that acknowledged news before we heard it isn't sent it" {
   rumors.acknowledge("ann", "a", 2)
   _ = rumors.hear("bob", news("a", 2), start)
   expect rumors.pack("ann", 100, start) == []
-  expect rumors.pack_overdue(["ann", "bob"], start + 1s) is none
+
+  // The timer gets a copy, since it retires the item.
+  var later = copy rumors
+  expect later.pack_overdue(["ann", "bob"], start + 1s) is none
   expect rumors.pack("cat", 100, start) == [news("a", 2)]
 }
 
@@ -342,13 +345,70 @@ test "a timer picks evenly in a large group" {
   expect counts.all(count => 130 <= count <= 270)
 }
 
-test "with nobody to tell, a timer backs off and keeps its sends for a newcomer" {
+test "an overdue item that every peer has retires, and keeps its version" {
   var rumors = new_rumors(Settings {})
-  _ = rumors.hear("ann", news("a", 1), start)
-  expect rumors.pack_overdue(["ann"], start + 1s) is none and deadline(rumors) >= start + 2s
-  expect rumors.pack_overdue([], start + 3s) is none and deadline(rumors) >= start + 5s
-  expect rumors.sends_left("a") == 12
-  expect rumors.pack_overdue(["ann", "bob"], start + 7s)?.recipient == "bob"
+  _ = rumors.hear("ann", news("lamp", 7), start)
+  expect rumors.pack_overdue(["ann"], start + 1s) is none
+  expect rumors.waiting_count() == 0 and rumors.next_deadline() is none
+  expect rumors.version("lamp") == 7
+  expect rumors.hear("bob", news("lamp", 7), start + 1s) == :same
+  expect rumors.pack("cy", 100, start + 1s) == []
+}
+
+test "before its timer runs out, or with no peers, an item keeps its sends for a newcomer" {
+  var rumors = new_rumors(Settings {})
+  _ = rumors.hear("ann", news("lamp", 7), start)
+  expect rumors.pack_overdue(["ann"], start + 400ms) is none and rumors.sends_left("lamp") == 12
+  expect rumors.pack_overdue([], start + 1s) is none and rumors.sends_left("lamp") == 12
+  expect start + 2s <= deadline(rumors) <= start + 3s
+  expect rumors.pack("bob", 100, start + 1s) == [news("lamp", 7)]
+  expect rumors.sends_left("lamp") == 11
+  expect rumors.pack_overdue(["ann", "bob"], start + 5s)?.recipient == "bob"
+}
+
+test "of two overdue items, the one that every peer has retires, and the other is sent" {
+  // Either timer may run out first.
+  var rumors = Rumors<Text, Text>.new(Settings {}, each(0..20))
+  for subject in ["door", "bell"] {
+    _ = rumors.queue(news(subject, 1), start)
+    rumors.acknowledge("ann", subject, 1)
+  }
+
+  rumors.acknowledge("bob", "door", 1)
+  expect rumors.pack_overdue(["ann", "bob"], start + 1s)
+    == Packet<Text, Text> { recipient: "bob", news: [news("bell", 1)] }
+  expect rumors.pack_overdue(["ann", "bob"], start + 1s) is none
+  expect rumors.sends_left("door") == 0 and rumors.sends_left("bell") == 11
+}
+
+// Returns the packets that the timers send, until nothing is waiting.
+fn follow_deadlines(edit rumors: Rumors<Text, Text>, peers: [Text]) -> List<Packet<Text, Text>> {
+  var packets = List<Packet<Text, Text>>()
+  while rumors.next_deadline() is some(now) {
+    while rumors.pack_overdue(peers, now) is some(packet) { packets.push(packet) }
+  }
+
+  packets
+}
+
+test "an item doesn't retire for a peer that had it and has been forgotten" {
+  var rumors = new_rumors(Settings {})
+  _ = rumors.queue(news("door", 1), start)
+  rumors.acknowledge("ann", "door", 1)
+  rumors.forget_peer("ann")
+  to_ann = Packet<Text, Text> { recipient: "ann", news: [news("door", 1)] }
+  expect follow_deadlines(edit rumors, ["ann"]) == List.filled(12, to_ann)
+  expect rumors.waiting_count() == 0
+}
+
+test "the README's example ends with Ann as its only peer" {
+  var rumors = Rumors<Text, Text>.new(Settings { allowed_sends: 2 }, each(0..20))
+  door = News<Text> { subject: "door", version: 2, payload: "door 2 open".bytes }
+  _ = rumors.queue(door, start)
+  _ = rumors.hear("ann", News { subject: "lamp", version: 7, payload: "lamp 7 lit".bytes }, start)
+  expect rumors.pack("ann", 100, start) == [door]
+  expect follow_deadlines(edit rumors, ["ann"])
+    == [Packet<Text, Text> { recipient: "ann", news: [door] }]
 }
 
 test "suppression stops the timer" {
@@ -414,8 +474,13 @@ fn Trial.check_overdue(edit self, peers: [Int]) {
   packet = @real.pack_overdue(peers, @now)
   for entry in @model.waiting().sorted_by(entry => entry.deadline else panic("it was copied")) {
     if entry.deadline is some(time) and time > @now { break }
-    if peers.all(peer => @model.is_known_to_have(peer, entry.news)) {
+    if peers.is_empty() {
       @model.back_off(entry.news.subject, @now)
+      continue
+    }
+
+    if peers.all(peer => @model.is_known_to_have(peer, entry.news)) {
+      @model.drop_item(entry.news.subject)
       continue
     }
 

@@ -40,6 +40,12 @@ test "a timer is found without visiting the others" {
   }
 }
 
+test "an item that every peer has retires without a visit to the others" {
+  var rumors = large_backlog()
+  for subject in 0..item_count { rumors.acknowledge(0, subject, 1) }
+  while rumors.next_deadline() is some(now) { expect rumors.pack_overdue([0], now) is none }
+}
+
 test "a call about one subject doesn't visit the others" {
   var rumors = large_backlog()
   for subject in 0..item_count {

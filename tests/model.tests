@@ -62,7 +62,7 @@ fn Model.replace(edit self, news: News<Int>, now: MonotonicTime, allowed_sends: 
   @entries.push(Entry { news, allowed_sends, started: now, wait: @settings.first_wait })
 }
 
-fn Model.drop_item(edit self, subject: Int) {
+pub fn Model.drop_item(edit self, subject: Int) {
   edit entry = @entry(subject) else panic("no such subject")
   entry.is_dropped = true
 }
