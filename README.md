@@ -80,19 +80,20 @@ With 100,000 items waiting, hearing or sending one takes about 2 µs. Packing al
 - A timer runs out in the second half of its wait. The wait doubles, up to `longest_wait`, and starts again each time the item is sent. It can also do so when it has run out and `pack_overdue` is given no peers. Nothing else moves a timer, apart from newer news.
 - `next_deadline` is the earliest of all the timers, and `pack_overdue` sends nothing before it.
 - `pack` and `pack_overdue` always come to an end, and so does calling `pack_overdue` with the same time until it returns none. By then it has sent every overdue item that one of the peers may lack, and retired the other overdue ones unless there are no peers. No timer is left overdue.
+- With at least one peer and no more news, calling `pack_overdue` at each deadline ends with nothing waiting.
 - `new` starts its random generator from your seed, if that fits in a u64. Any other is first folded into one.
 
 **Where the proofs stop**
-- They're checked for subjects and peers that are both Text, both Int or both u16. The three about a whole run of calls, in proved.stet, are for Text.
+- They're checked for subjects and peers that are both Text, both Int or both u16. Those about a whole run of calls, in proved.stet, are for Text.
 - They're about calls that return. The package's own indexes and sums can't fail, apart from the count of items ever queued, which would have to reach 2^56. Stet's libraries aren't proved free of panics here.
-- A deadline of `MonotonicTime.distant_future()` never counts as overdue.
+- A deadline of `MonotonicTime.distant_future()` never counts as overdue, so an item whose waits reach that far is left waiting for a ride.
 - They don't cover the demo, your packet format, or whether a packet arrives.
 
 ## What's only tested
 - **Randomness:** that different seeds give different deadlines and recipients, that every bit of a seed counts, and that the draws are even.
 - **The defaults:** their values, and how many members they miss. test/reach.stet repeats that measure in the demo's group of 50, which loses a tenth of its packets. Other groups will differ.
 - **Memory:** that an early acknowledgment is dropped once its news has arrived.
-- **Speed:** that a nearly full packet skips the items that are too large, and that queuing, hearing, acknowledging, forgetting a subject and finding the next timer don't visit every item. tests/large.tests runs out of time if one does. test/large_backlog.stet prints the times above, and fails only if an item costs 100 times what it does in a small backlog.
+- **Speed:** that a nearly full packet skips the items that are too large, and that queuing, hearing, acknowledging, forgetting a subject, retiring an item and finding the next timer don't visit every item. tests/large.tests runs out of time if one does. test/large_backlog.stet prints the times above, and fails only if an item costs 100 times what it does in a small backlog.
 
 Random runs of calls are also compared with a plain model, in tests/model.tests.
 

@@ -82,6 +82,47 @@ pub fn is_sent_by_timers(
   }
 }
 
+// Calls pack_overdue at each deadline, as a user does when no more news comes.
+pub fn follow_deadlines(edit rumors: Rumors<Text, Text>, peers: [Text]) {
+  require not peers.is_empty()
+
+  // The member goes quiet, apart from any timer whose deadline never comes.
+  claim terminates
+  claim rumors.waiting_count() == 0 or rumors.next_deadline() == MonotonicTime.distant_future()
+
+  spec subjects = rumors.waiting_subjects()
+  while rumors.next_deadline() is some(now) and now < MonotonicTime.distant_future() {
+    decreases subjects.sum(subject => rumors.sends_left(subject))
+    invariant every subject: Text { rumors.sends_left(subject) == 0 or subjects.has(subject) }
+
+    spec before = rumors
+    prove any subject in subjects {
+      before.is_owed(subject, peers, now) or before.is_needless(subject, peers, now)
+    }
+
+    packet = rumors.pack_overdue(peers, now)
+    prove if packet is some(sent) {
+      sent.news.first() is some(lead)
+        and rumors.sends_left(lead.subject) < before.sends_left(lead.subject)
+        and subjects.has(lead.subject)
+    }
+
+    prove if packet is none {
+      every subject in subjects {
+        if before.is_owed(subject, peers, now) or before.is_needless(subject, peers, now) {
+          rumors.sends_left(subject) < before.sends_left(subject)
+        }
+      }
+    }
+
+    proof sum_is_less(
+      subjects,
+      subject => rumors.sends_left(subject),
+      subject => before.sends_left(subject),
+    )
+  }
+}
+
 // Acknowledges a version for a peer, makes the calls, and returns whether the peer was sent that
 // version or an older one. It leaves out calls that forget the peer or the subject.
 pub fn is_told_again(
@@ -168,4 +209,10 @@ fn make_call(edit rumors: Rumors<Text, Text>, call: Call, now: MonotonicTime) ->
 
 fn carries(packet: [News<Text>], subject: Text) -> Bool {
   packet.any(news => news.subject == subject)
+}
+
+proof fn sum_is_less(subjects: [Text], after: fn(Text) -> Int, before: fn(Text) -> Int) {
+  require every subject in subjects { 0 <= after(subject) <= before(subject) }
+  require any subject in subjects { after(subject) < before(subject) }
+  claim 0 <= subjects.sum(after) < subjects.sum(before)
 }

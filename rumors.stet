@@ -630,6 +630,8 @@ internal fn Rumors.is_needless(self, subject: Subject, peers: [Peer], now: Monot
 
 spec fn Rumors.item(self, subject: Subject) -> Item<Peer>? { @backlog.items.get(subject) }
 
+internal spec fn Rumors.waiting_subjects(self) -> [Subject] { @backlog.items.keys() }
+
 internal spec fn Rumors.overdue_count(self, now: MonotonicTime) -> Int {
   @backlog.overdue_count(now)
 }

@@ -411,6 +411,23 @@ test "the README's example ends with Ann as its only peer" {
     == [Packet<Text, Text> { recipient: "ann", news: [door] }]
 }
 
+test "a small group that acknowledges its packets hears the news, and goes quiet" {
+  ids = List.filled_by(each(2, 5, 10, 15), id => id)
+  var members = ids.map(id => Rumors<Text, Int>.new(Settings {}, id))
+  _ = members[0].queue(news("door", 1), start)
+  while members.filter_map(member => member.next_deadline()).min() is some(now) {
+    expect now < start + 10m
+    for id in ids {
+      while members[id].pack_overdue(ids.filter(peer => peer != id), now) is some(packet) {
+        _ = members[packet.recipient].hear(id, packet.news[0], now)
+        members[id].acknowledge(packet.recipient, "door", 1)
+      }
+    }
+  }
+
+  expect members.all(member => member.version("door") == 1 and member.waiting_count() == 0)
+}
+
 test "suppression stops the timer" {
   var rumors = new_rumors(Settings { quiet_after: 2 })
   for peer in ["ann", "bob"] { _ = rumors.hear(peer, news("a", 1), start) }
