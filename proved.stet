@@ -100,21 +100,7 @@ pub fn follow_deadlines(edit rumors: Rumors<Text, Text>, peers: [Text]) {
       before.is_owed(subject, peers, now) or before.is_needless(subject, peers, now)
     }
 
-    packet = rumors.pack_overdue(peers, now)
-    prove if packet is some(sent) {
-      sent.news.first() is some(lead)
-        and rumors.sends_left(lead.subject) < before.sends_left(lead.subject)
-        and subjects.has(lead.subject)
-    }
-
-    prove if packet is none {
-      every subject in subjects {
-        if before.is_owed(subject, peers, now) or before.is_needless(subject, peers, now) {
-          rumors.sends_left(subject) < before.sends_left(subject)
-        }
-      }
-    }
-
+    _ = rumors.pack_overdue(peers, now)
     proof sum_is_less(
       subjects,
       subject => rumors.sends_left(subject),

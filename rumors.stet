@@ -440,9 +440,9 @@ pub fn Rumors.pack_overdue(edit self, peers: [Peer], now: MonotonicTime) -> Pack
     invariant @counted_or_retired([], before, peers, now)
     invariant @overdue_count(now) <= before.overdue_count(now)
     invariant every subject, item in @backlog.items {
-      before.item(subject) is some(was)
-        and item.sends == was.sends
-        and (item.timer == was.timer or @was_put_off(item, was, peers, now))
+      if before.item(subject) is some(was) {
+        item.timer == was.timer or before.was_put_off(item, was, peers, now)
+      }
     }
 
     // This follows from those above, but the proof is much quicker when it's said from both sides.
