@@ -55,6 +55,8 @@ pub type Rumors<Subject: Key + Copy + Owned, Peer: Key + Copy + Owned> {
   versions: Map<Subject, u64>,
   backlog: Backlog<Subject, Peer>,
   ahead: Ahead<Subject, Peer>,
+  // The members, in the order that they joined.
+  group: Set<Peer> = Set(),
   rng: Rng,
   next_serial: Size = 0,
 }
@@ -317,9 +319,26 @@ pub fn Rumors.forget_peer(edit self, peer: Peer) {
   @ahead.forget_peer(peer)
 }
 
+// Returns the members, in the order that they joined.
+pub fn Rumors.members(self) -> List<Peer> { @group.keys() }
+
+// Makes a peer a member, and keeps what it's known to have. Don't add yourself. While there are
+// members, nobody else is sent anything.
+pub fn Rumors.add_member(edit self, peer: Peer) { @group.add(peer) }
+
+// Removes a member, and forgets it as a peer. If it isn't a member, nothing changes.
+pub fn Rumors.remove_member(edit self, peer: Peer) {
+  if not @group.has(peer) { return }
+
+  @forget_peer(peer)
+
+  // swap_remove would lose the order.
+  @group.retain(member => member != peer)
+}
+
 // Returns the news to attach to a packet that has this many bytes to spare, and counts it as sent.
 // The least repeated items go first. One that doesn't fit, or that the recipient is known to have,
-// is passed over for others.
+// is passed over for others. While there are members, a packet to anyone else is empty.
 pub fn Rumors.pack(
   edit self,
   recipient: Peer,
@@ -334,6 +353,8 @@ pub fn Rumors.pack(
   claim (old self).is_in_order(result)
   claim (old self).favors_least_repeated(result, recipient, room)
   claim @overdue_count(now) <= (old self).overdue_count(now)
+
+  if not @group.is_empty() and not @group.has(recipient) { return [] }
 
   spec before = self
   chosen = @backlog.choose(recipient, room)
