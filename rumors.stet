@@ -388,10 +388,16 @@ pub fn Rumors.next_deadline(self) -> MonotonicTime? {
 }
 
 // Returns a packet for the item whose timer ran out first, and counts it as sent. Call it until it
-// returns none. The recipient is chosen at random from the peers that aren't known to have the
-// item, and other news rides along. An overdue item that they all have retires unsent, so the list
-// has to be all of your peers. If it's empty, the timer just backs off.
-pub fn Rumors.pack_overdue(edit self, peers: [Peer], now: MonotonicTime) -> Packet<Subject, Peer>? {
+// returns none. The recipient is chosen at random from the members that aren't known to have the
+// item, and other news rides along. An overdue item that they all have retires unsent.
+//
+// With members, call it as pack_overdue(now: now), since the list is ignored. With none, the list
+// stands in for them, so it has to be all of your peers. If it's empty, the timer just backs off.
+pub fn Rumors.pack_overdue(
+  edit self,
+  peers: [Peer] = [],
+  now: MonotonicTime,
+) -> Packet<Subject, Peer>? {
   claim terminates
   claim if result is some(packet) { (old self).size_of_all(packet.news) <= @settings.timer_room }
 
@@ -476,7 +482,7 @@ pub fn Rumors.pack_overdue(edit self, peers: [Peer], now: MonotonicTime) -> Pack
     item = @backlog.items[subject]
     if not item.timer.has_run_out(now) { return none }
     prove before.item(subject) is some(first) and first.timer == item.timer
-    if @rng.choice(peers.filter(peer => not item.holders.has(peer))) is some(recipient) {
+    if @rng.choice(@candidates(item, peers)) is some(recipient) {
       prove every _, was in before.backlog.items {
         item.timer.deadline <= was.timer.deadline or peers.all(peer => was.holders.has(peer))
       }
@@ -488,9 +494,18 @@ pub fn Rumors.pack_overdue(edit self, peers: [Peer], now: MonotonicTime) -> Pack
     }
 
     // A member that hasn't found its group yet has told nobody, so it keeps the item.
-    if peers.is_empty() { @put_off(subject, now) } else { @retire(subject) }
+    if @is_alone(peers) { @put_off(subject, now) } else { @retire(subject) }
   }
 }
+
+// Returns the peers that an item's timer may send it to.
+fn Rumors.candidates(self, item: Item<Peer>, peers: [Peer]) -> List<Peer> {
+  if @group.is_empty() { return peers.filter(peer => not item.holders.has(peer)) }
+
+  @group.keys().filter(member => not item.holders.has(member))
+}
+
+fn Rumors.is_alone(self, peers: [Peer]) -> Bool { @group.is_empty() and peers.is_empty() }
 
 // Packs an overdue item, and then whatever can ride along with it.
 fn Rumors.pack_with_lead(

@@ -487,8 +487,20 @@ fn Trial.step(edit self, edit rng: Rng, subject_count: Count) {
   @now += rng.below(4) * 1us
 }
 
-fn Trial.check_overdue(edit self, peers: [Int]) {
-  packet = @real.pack_overdue(peers, @now)
+fn Trial.change_members(edit self, edit rng: Rng) {
+  peer = rng.below(4)
+  if rng.chance(0.6) {
+    @real.add_member(peer)
+    @model.add_member(peer)
+  } else {
+    @real.remove_member(peer)
+    @model.remove_member(peer)
+  }
+}
+
+fn Trial.check_overdue(edit self, listed: [Int]) {
+  packet = @real.pack_overdue(listed, @now)
+  peers: List<Int> = if @model.members.is_empty() { listed } else { @model.members }
   for entry in @model.waiting().sorted_by(entry => entry.deadline else panic("it was copied")) {
     if entry.deadline is some(time) and time > @now { break }
     if peers.is_empty() {
@@ -512,6 +524,8 @@ fn Trial.check_overdue(edit self, peers: [Int]) {
 }
 
 fn Trial.compare(edit self, subject_count: Count) {
+  expect @real.members() == @model.members
+
   waiting = @model.waiting()
   for subject in 0..subject_count {
     expect @real.version(subject) == @model.entry(subject)?.news.version
@@ -546,5 +560,13 @@ test "any run of calls gives what the model gives" (seed: u32) {
 
   var trial = Trial { real: Rumors.new(settings, seed), model: Model { settings } }
   subject_count = 1 + rng.below(12)
-  for _ in 0..150 { trial.step(edit rng, subject_count) }
+  has_members = each(false, true)
+  for _ in 0..150 {
+    if has_members and rng.chance(0.15) {
+      trial.change_members(edit rng)
+      trial.compare(subject_count)
+    }
+
+    trial.step(edit rng, subject_count)
+  }
 }

@@ -1,6 +1,6 @@
 // Tries the calls and rules that come with members, as a user would.
 
-import rumors { News, Rumors, Settings }
+import rumors { News, Packet, Rumors, Settings }
 
 const start = MonotonicTime.distant_past()
 
@@ -56,4 +56,37 @@ test "removing a member forgets what it has, even ahead of us" {
   rumors.add_member("ann")
   _ = rumors.queue(door, start)
   expect rumors.pack("ann", 100, start) == [door, lamp]
+}
+
+test "a peer that joins keeps what it has, and an overdue item that every member has retires" {
+  var rumors = with_members(["ann"])
+  expect rumors.hear("dee", lamp, start) == :newer
+  expect rumors.pack("eve", 100, start) == [] and rumors.sends_left("lamp") == 12
+
+  rumors.acknowledge("ann", "lamp", 7)
+  rumors.remove_member("dee")
+  rumors.add_member("dee")
+  expect rumors.pack("dee", 100, start) == []
+  expect rumors.pack_overdue(now: start + 1s) is none and rumors.waiting_count() == 0
+}
+
+test "with the last member gone, timers back off, and one peer can take every send" {
+  var rumors = with_members(["ann", "bob"], seed: each(0..20))
+  _ = rumors.queue(door, start)
+  expect rumors.pack("ann", 100, start) == [door]
+
+  for member in ["ann", "bob"] { rumors.remove_member(member) }
+  expect rumors.pack_overdue(now: start + 2s) is none and rumors.sends_left("door") == 11
+  expect rumors.next_deadline() is some(deadline) and start + 4s <= deadline <= start + 6s
+
+  for _ in 0..11 { expect rumors.pack("ann", 100, start + 2s) == [door] }
+  expect rumors.waiting_count() == 0
+}
+
+test "members take the place of a timer's list, until the last is removed" {
+  var rumors = with_members(["ann"])
+  _ = rumors.hear("dee", lamp, start)
+  expect rumors.pack_overdue(["dee"], start + 1s)?.recipient == "ann"
+  rumors.remove_member("ann")
+  expect rumors.pack_overdue(["dee", "eve"], start + 3s)?.recipient == "eve"
 }

@@ -18,7 +18,12 @@ pub data Entry {
 // The user has reported that a peer has this version.
 pub data Report { peer: Int, subject: Int, version: u64 }
 
-pub data Model { settings: Settings, entries: List<Entry> = [], reports: List<Report> = [] }
+pub data Model {
+  settings: Settings,
+  entries: List<Entry> = [],
+  reports: List<Report> = [],
+  members: List<Int> = [],
+}
 
 pub fn Model.is_known_to_have(self, peer: Int, news: News<Int>) -> Bool {
   @reports.any(report => {
@@ -95,6 +100,17 @@ pub fn Model.forget(edit self, subject: Int) {
 
 pub fn Model.forget_peer(edit self, peer: Int) { @reports.retain(report => report.peer != peer) }
 
+pub fn Model.add_member(edit self, peer: Int) { @members.push_unique(peer) }
+
+pub fn Model.remove_member(edit self, peer: Int) {
+  if @members.has(peer) { @forget_peer(peer) }
+  @members.retain(member => member != peer)
+}
+
+pub fn Model.may_tell(self, peer: Int, entry: Entry) -> Bool {
+  (@members.is_empty() or @members.has(peer)) and not @is_known_to_have(peer, entry.news)
+}
+
 pub fn Model.back_off(edit self, subject: Int, now: MonotonicTime) {
   edit entry = @entry(subject) else panic("no such subject")
   entry.wait = min(entry.wait + entry.wait, @settings.longest_wait)
@@ -117,7 +133,7 @@ pub fn Model.pack(
 
   for entry in line {
     fits = packet.sum(news => @size_of(news)) + @size_of(entry.news) <= room
-    if fits and not @is_known_to_have(recipient, entry.news) { packet.push(entry.news) }
+    if fits and @may_tell(recipient, entry) { packet.push(entry.news) }
   }
 
   for news in packet {
