@@ -87,13 +87,16 @@ pub fn Backlog.add_holder(edit self, peer: Peer, subject: Subject, version: u64)
   if edit @items.get(subject) is some(item) and version >= item.version { item.holders.add(peer) }
 }
 
-pub fn Backlog.remove_holder(edit self, peer: Peer) {
-  for _, edit item in @items { item.holders.swap_remove(peer) }
+pub fn Backlog.forget_peer(edit self, peer: Peer) {
+  for _, edit item in @items {
+    item.holders.swap_remove(peer)
+    item.counts.swap_remove(peer)
+  }
 }
 
-// Goes through the items by rank, and chooses each that the recipient isn't known to have and that
-// fits in the room that's still left.
-pub fn Backlog.choose(self, recipient: Peer, room: Int) -> List<Subject> {
+// Goes through the items by rank, and chooses each that the recipient isn't known to have, that
+// isn't held back from it, and that fits in the room that's still left.
+pub fn Backlog.choose(self, recipient: Peer, group: Set<Peer>, room: Int) -> List<Subject> {
   claim terminates
   claim every subject in result {
     @items.get(subject) is some(item) and not item.holders.has(recipient)
@@ -146,7 +149,7 @@ pub fn Backlog.choose(self, recipient: Peer, room: Int) -> List<Subject> {
       spec unvisited = rest.entries().size
       rest = rest.at_least(first_to_fit(entry.key, room_left))
       prove rest.entries().size <= unvisited
-    } else if not item.holders.has(recipient) {
+    } else if not item.holders.has(recipient) and not item.is_held_back(recipient, group) {
       chosen.push(entry.value)
       room_left -= item.size
     }

@@ -22,6 +22,9 @@ pub data Item<Peer: Key + Copy + Owned> {
   allowed_sends: Count,
   timer: Timer,
   sends: Sends = 0,
+  // How often it has been sent to each member. Those with a count of 0 are left out, since a large
+  // group has far more of them than of the others.
+  counts: Map<Peer, Count> = Map(),
   // The peers that are known to have it.
   holders: Set<Peer> = Set(),
   // The peers that have been heard saying it. One that restarts is no longer a holder, but stays
@@ -32,6 +35,24 @@ pub data Item<Peer: Key + Copy + Owned> {
 pub fn Item.sends_left(self) -> Int { @allowed_sends - @sends }
 
 pub fn Item.is_finished(self) -> Bool { @sends >= @allowed_sends }
+
+pub fn Item.count(self, member: Peer) -> Sends { @counts.get(member) else 0 }
+
+// Says whether a member has to wait for another, that may lack the item, to catch up with its
+// count.
+pub fn Item.is_held_back(self, member: Peer, group: Set<Peer>) -> Bool {
+  // The search ends at the first member that the item has had nothing to do with, so its time
+  // doesn't grow with the group. With a count of 0 it would go through them all.
+  count = @count(member)
+  count > 0 and group.any(other => not @holders.has(other) and @count(other) < count)
+}
+
+// Of the members that may lack the item, returns those that have the lowest count.
+pub fn Item.next_in_line(self, group: Set<Peer>) -> List<Peer> {
+  lacking = group.keys().filter(member => not @holders.has(member))
+  lowest = lacking.map(member => @count(member)).min() else return []
+  lacking.filter(member => @count(member) == lowest)
+}
 
 // Larger items go first, since small ones can fill the gaps that they leave.
 pub fn Item.rank(self) -> Rank { (@sends, @speakers.size, -@size, @serial) }

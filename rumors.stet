@@ -306,7 +306,8 @@ pub fn Rumors.acknowledge(edit self, peer: Peer, subject: Subject, version: u64)
   if @freshness(subject, version) == :newer { @ahead.add(peer, subject, version) }
 }
 
-// Forgets what a peer is known to have. Call it when the peer restarts.
+// Forgets what a peer is known to have, and how often it has been sent each item. Call it when the
+// peer restarts. A member stays a member.
 pub fn Rumors.forget_peer(edit self, peer: Peer) {
   claim every _, item in @backlog.items { not item.holders.has(peer) }
   claim @changed_only_holder(peer, old self)
@@ -315,7 +316,7 @@ pub fn Rumors.forget_peer(edit self, peer: Peer) {
       == (other != peer and (old self).is_ahead(other, subject, version))
   }
 
-  @backlog.remove_holder(peer)
+  @backlog.forget_peer(peer)
   @ahead.forget_peer(peer)
 }
 
@@ -338,7 +339,8 @@ pub fn Rumors.remove_member(edit self, peer: Peer) {
 
 // Returns the news to attach to a packet that has this many bytes to spare, and counts it as sent.
 // The least repeated items go first. One that doesn't fit, or that the recipient is known to have,
-// is passed over for others. While there are members, a packet to anyone else is empty.
+// is passed over for others. So is one that another member may lack and has been sent less often.
+// While there are members, a packet to anyone else is empty.
 pub fn Rumors.pack(
   edit self,
   recipient: Peer,
@@ -357,7 +359,7 @@ pub fn Rumors.pack(
   if not @group.is_empty() and not @group.has(recipient) { return [] }
 
   spec before = self
-  chosen = @backlog.choose(recipient, room)
+  chosen = @backlog.choose(recipient, @group, room)
   var packed = List<News<Subject>>()
   for at, subject in chosen {
     invariant packed.size == at and packed.map(news => news.subject) == chosen[..at]
@@ -369,7 +371,7 @@ pub fn Rumors.pack(
     invariant @overdue_count(now) <= before.overdue_count(now)
 
     item = @backlog.take_out(subject)
-    packed.push(@send(subject, item, now))
+    packed.push(@send(subject, item, recipient, now))
   }
 
   packed
@@ -388,8 +390,8 @@ pub fn Rumors.next_deadline(self) -> MonotonicTime? {
 }
 
 // Returns a packet for the item whose timer ran out first, and counts it as sent. Call it until it
-// returns none. The recipient is chosen at random from the members that aren't known to have the
-// item, and other news rides along. An overdue item that they all have retires unsent.
+// returns none. The recipient is chosen at random from the members that may lack the item and have
+// been sent it least, and other news rides along. An overdue item that they all have retires.
 //
 // With members, call it as pack_overdue(now: now), since the list is ignored. With none, the list
 // stands in for them, so it has to be all of your peers. If it's empty, the timer just backs off.
@@ -502,7 +504,7 @@ pub fn Rumors.pack_overdue(
 fn Rumors.candidates(self, item: Item<Peer>, peers: [Peer]) -> List<Peer> {
   if @group.is_empty() { return peers.filter(peer => not item.holders.has(peer)) }
 
-  @group.keys().filter(member => not item.holders.has(member))
+  item.next_in_line(@group)
 }
 
 fn Rumors.is_alone(self, peers: [Peer]) -> Bool { @group.is_empty() and peers.is_empty() }
@@ -543,7 +545,7 @@ fn Rumors.pack_with_lead(
   prove @backed_off(riders, before, now)
   spec rode = riders
   spec before_lead = self
-  packed = [@send(subject, lead, now)] + riders
+  packed = [@send(subject, lead, recipient, now)] + riders
 
   // The proof is much quicker and steadier with these steps.
   prove packed[1..] == rode
@@ -599,6 +601,7 @@ fn Rumors.send(
   edit self,
   subject: Subject,
   take item: Item<Peer>,
+  recipient: Peer,
   now: MonotonicTime,
 ) -> News<Subject> {
   proved require @may_wait(subject, item) and @is_taken_out(subject, item)
@@ -619,6 +622,7 @@ fn Rumors.send(
 
   news = News { subject, version: item.version, payload: item.payload }
   item.sends += 1
+  if @group.has(recipient) { item.counts[recipient] = item.count(recipient) + 1 }
   if not item.is_finished() { @wait_again(subject, item, now) }
   news
 }

@@ -514,7 +514,7 @@ fn Trial.check_overdue(edit self, listed: [Int]) {
     }
 
     recipient = packet?.recipient else panic("an overdue item wasn't sent")
-    expect peers.has(recipient) and not @model.is_known_to_have(recipient, entry.news)
+    expect peers.has(recipient) and @model.may_tell(recipient, entry)
     expect packet?.news
       == @model.pack(recipient, @model.settings.timer_room, @now, entry.news.subject)
     return

@@ -56,3 +56,35 @@ test "a call about one subject doesn't visit the others" {
 
   expect rumors.waiting_count() == 0
 }
+
+test "a packet to a peer that isn't a member visits no items" {
+  var rumors = large_backlog()
+  rumors.add_member(0)
+  for _ in 0..item_count { expect rumors.pack(1, 100, start) == [] }
+}
+
+test "neither queuing nor a ride visits the members that its item has had nothing to do with" {
+  var rumors = Rumors<Int, Int>.new(Settings {}, 1)
+  for member in 0..item_count { rumors.add_member(member) }
+  for member in 0..item_count {
+    _ = rumors.queue(news(0, 10), start)
+    expect rumors.pack(member, 100, start).size == 1
+    expect rumors.pack(member, 100, start).size == 0
+    expect rumors.pack_overdue(now: start) is none
+    rumors.forget(0)
+  }
+}
+
+test "each of 10,000 items goes to 12 different members of 10,000" {
+  count = 10_000
+  var rumors = Rumors<Int, Int>.new(Settings {}, 1), told = List.filled(count, List<Int>())
+  for member in 0..count { rumors.add_member(member) }
+  for subject in 0..count { _ = rumors.queue(news(subject, 10), start) }
+  while rumors.waiting_count() > 0 {
+    for member in 0..count {
+      for sent in rumors.pack(member, 100, start) { told[sent.subject].push(member) }
+    }
+  }
+
+  expect told.all(members => members.size == 12 and Set.of(members).size == 12)
+}

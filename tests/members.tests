@@ -90,3 +90,107 @@ test "members take the place of a timer's list, until the last is removed" {
   rumors.remove_member("ann")
   expect rumors.pack_overdue(["dee", "eve"], start + 3s)?.recipient == "eve"
 }
+
+test "a busy member waits for the others to be told" {
+  var rumors = with_members(["ann", "bob", "cy", "ann"])
+  expect rumors.members() == ["ann", "bob", "cy"]
+  _ = rumors.queue(door, start)
+  expect rumors.pack("ann", 100, start) == [door]
+  for _ in 0..11 { expect rumors.pack("ann", 100, start) == [] }
+  expect rumors.sends_left("door") == 11
+
+  expect rumors.pack("bob", 100, start) == [door]
+  expect rumors.pack("ann", 100, start) == []
+  expect rumors.pack("cy", 100, start) == [door]
+  expect rumors.pack("ann", 100, start) == [door]
+  expect rumors.sends_left("door") == 8
+}
+
+test "a held-back item takes no room and keeps its timer, even if its member is added again" {
+  var rumors = with_members(["ann", "bob"])
+  _ = rumors.queue(door, start)
+  _ = rumors.pack("ann", 100, start)
+  deadline = rumors.next_deadline()
+  rumors.add_member("ann")
+
+  // From the second packet on, door would go before lamp.
+  _ = rumors.hear("bob", lamp, start + 1h)
+  for _ in 0..3 { expect rumors.pack("ann", 10, start + 1h) == [lamp] }
+  expect rumors.sends_left("door") == 11 and rumors.next_deadline() == deadline
+}
+
+test "a member that joins or is forgotten catches up, and one that's removed holds nobody back" {
+  var rumors = with_members(["ann", "bob"])
+  _ = rumors.queue(door, start)
+  for member in ["ann", "bob", "ann", "bob"] { expect rumors.pack(member, 100, start) == [door] }
+
+  rumors.add_member("cy")
+  expect rumors.pack("ann", 100, start) == []
+  for member in ["cy", "cy", "ann"] { expect rumors.pack(member, 100, start) == [door] }
+  expect rumors.sends_left("door") == 5
+
+  rumors.forget_peer("bob")
+  expect rumors.members() == ["ann", "bob", "cy"]
+  expect rumors.pack("cy", 100, start) == []
+
+  rumors.remove_member("bob")
+  for peer in ["ann", "bob"] { expect rumors.pack(peer, 100, start) == [] }
+  expect rumors.pack("cy", 100, start) == [door] and rumors.sends_left("door") == 4
+
+  rumors.add_member("bob")
+  expect rumors.members() == ["ann", "cy", "bob"]
+}
+
+test "what a peer was sent before it joined isn't in its count" {
+  var rumors = with_members([])
+  _ = rumors.queue(door, start)
+  expect rumors.pack("ann", 100, start) == [door]
+  for member in ["ann", "bob"] { rumors.add_member(member) }
+  expect rumors.pack("ann", 100, start) == [door]
+}
+
+test "the timers go round the members, whatever list they're given" {
+  var rumors = with_members(["ann", "bob", "cy"], seed: each(0..10)), told = List<Text>()
+  list = each("no list", "empty", "dee")
+  _ = rumors.queue(door, start)
+  while rumors.next_deadline() is some(now) {
+    packet = match list {
+      "no list" => rumors.pack_overdue(now: now)
+      "empty" => rumors.pack_overdue([], now)
+      else => rumors.pack_overdue(["dee"], now)
+    }
+
+    told.push(packet?.recipient else panic("a timer has run out"))
+  }
+
+  expect told.size == 12 and rumors.waiting_count() == 0
+  for round in told.chunks(3) { expect round.sorted() == ["ann", "bob", "cy"] }
+}
+
+test "a timer's riders take turns, and a member that has an item holds nobody back" {
+  var rumors = with_members(["ann", "bob"], seed: each(0..20))
+  _ = rumors.queue(door, start)
+  expect rumors.pack("ann", 100, start) == [door]
+  _ = rumors.hear("bob", lamp, start)
+  now = rumors.next_deadline() else panic("two items are waiting")
+  expect rumors.pack_overdue(now: now) == Packet<Text, Text> { recipient: "ann", news: [lamp] }
+
+  rumors.acknowledge("bob", "door", 1)
+  _ = rumors.queue(news("lamp", 8), now)
+  expect rumors.pack("ann", 100, now) == [news("lamp", 8), door]
+  expect rumors.pack("ann", 100, now) == [door]
+  expect rumors.sends_left("lamp") == 11 and rumors.sends_left("door") == 9
+}
+
+test "a timer picks evenly from the members that may lack its item and have the lowest count" {
+  var picks = Map<Text, Int>()
+  for seed in 0..3000 {
+    var rumors = with_members(["ann", "bob", "cy", "dee", "eve"], seed: seed)
+    _ = rumors.hear("bob", door, start)
+    _ = rumors.pack("cy", 100, start)
+    picks.increment(rumors.pack_overdue(now: start + 2s)?.recipient else "nobody")
+  }
+
+  expect picks.keys().sorted() == ["ann", "dee", "eve"]
+  expect picks.all((_, count) => 900 <= count <= 1100)
+}

@@ -7,6 +7,8 @@ pub data Entry {
   news: News<Int>,
   allowed_sends: Int,
   sends: Int = 0,
+  // The recipient of each send, unless it has joined or been forgotten since.
+  told: List<Int> = [],
   speakers: List<Int> = [],
   is_dropped: Bool = false,
   started: MonotonicTime,
@@ -14,6 +16,8 @@ pub data Entry {
   // Deadlines are random, so the test copies the real one here, and checks that it stays the same.
   deadline: MonotonicTime? = none,
 }
+
+fn Entry.count(self, member: Int) -> Int { @told.count(each => each == member) }
 
 // The user has reported that a peer has this version.
 pub data Report { peer: Int, subject: Int, version: u64 }
@@ -98,9 +102,19 @@ pub fn Model.forget(edit self, subject: Int) {
   @reports.retain(report => report.subject != subject)
 }
 
-pub fn Model.forget_peer(edit self, peer: Int) { @reports.retain(report => report.peer != peer) }
+pub fn Model.forget_peer(edit self, peer: Int) {
+  @reports.retain(report => report.peer != peer)
+  @reset_counts(peer)
+}
 
-pub fn Model.add_member(edit self, peer: Int) { @members.push_unique(peer) }
+fn Model.reset_counts(edit self, peer: Int) {
+  for edit entry in @entries { entry.told.retain(each => each != peer) }
+}
+
+pub fn Model.add_member(edit self, peer: Int) {
+  if not @members.has(peer) { @reset_counts(peer) }
+  @members.push_unique(peer)
+}
 
 pub fn Model.remove_member(edit self, peer: Int) {
   if @members.has(peer) { @forget_peer(peer) }
@@ -108,7 +122,12 @@ pub fn Model.remove_member(edit self, peer: Int) {
 }
 
 pub fn Model.may_tell(self, peer: Int, entry: Entry) -> Bool {
-  (@members.is_empty() or @members.has(peer)) and not @is_known_to_have(peer, entry.news)
+  if @is_known_to_have(peer, entry.news) { return false }
+  if @members.is_empty() { return true }
+
+  @members.has(peer) and @members.all(other => {
+    @is_known_to_have(other, entry.news) or entry.count(other) >= entry.count(peer)
+  })
 }
 
 pub fn Model.back_off(edit self, subject: Int, now: MonotonicTime) {
@@ -137,7 +156,11 @@ pub fn Model.pack(
   }
 
   for news in packet {
-    if edit @entry(news.subject) is some(entry) { entry.sends += 1 }
+    if edit @entry(news.subject) is some(entry) {
+      entry.sends += 1
+      entry.told.push(recipient)
+    }
+
     @back_off(news.subject, now)
   }
 
