@@ -337,6 +337,13 @@ pub fn Rumors.remove_member(edit self, peer: Peer) {
   @group.retain(member => member != peer)
 }
 
+// Returns the members that may lack a subject's waiting item and haven't been sent it, in the order
+// that they joined.
+pub fn Rumors.untold(self, subject: Subject) -> List<Peer> {
+  item = @backlog.items.get(subject) else return []
+  @members().filter(member => not item.holders.has(member) and item.count(member) == 0)
+}
+
 // Returns the news to attach to a packet that has this many bytes to spare, and counts it as sent.
 // The least repeated items go first. One that doesn't fit, or that the recipient is known to have,
 // is passed over for others. So is one that another member may lack and has been sent less often.

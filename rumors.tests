@@ -529,6 +529,7 @@ fn Trial.compare(edit self, subject_count: Count) {
   waiting = @model.waiting()
   for subject in 0..subject_count {
     expect @real.version(subject) == @model.entry(subject)?.news.version
+    expect @real.untold(subject) == @model.untold(subject)
     expect @real.sends_left(subject) == waiting
       .filter(each => each.news.subject == subject)
       .sum(each => each.allowed_sends - each.sends)

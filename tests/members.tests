@@ -66,7 +66,7 @@ test "a peer that joins keeps what it has, and an overdue item that every member
   rumors.acknowledge("ann", "lamp", 7)
   rumors.remove_member("dee")
   rumors.add_member("dee")
-  expect rumors.pack("dee", 100, start) == []
+  expect rumors.untold("lamp") == [] and rumors.pack("dee", 100, start) == []
   expect rumors.pack_overdue(now: start + 1s) is none and rumors.waiting_count() == 0
 }
 
@@ -97,7 +97,7 @@ test "a busy member waits for the others to be told" {
   _ = rumors.queue(door, start)
   expect rumors.pack("ann", 100, start) == [door]
   for _ in 0..11 { expect rumors.pack("ann", 100, start) == [] }
-  expect rumors.sends_left("door") == 11
+  expect rumors.sends_left("door") == 11 and rumors.untold("door") == ["bob", "cy"]
 
   expect rumors.pack("bob", 100, start) == [door]
   expect rumors.pack("ann", 100, start) == []
@@ -130,7 +130,7 @@ test "a member that joins or is forgotten catches up, and one that's removed hol
   expect rumors.sends_left("door") == 5
 
   rumors.forget_peer("bob")
-  expect rumors.members() == ["ann", "bob", "cy"]
+  expect rumors.members() == ["ann", "bob", "cy"] and rumors.untold("door") == ["bob"]
   expect rumors.pack("cy", 100, start) == []
 
   rumors.remove_member("bob")
@@ -193,4 +193,16 @@ test "a timer picks evenly from the members that may lack its item and have the 
 
   expect picks.keys().sorted() == ["ann", "dee", "eve"]
   expect picks.all((_, count) => 900 <= count <= 1100)
+}
+
+test "newer news leaves every member untold again, and nobody is untold while nothing waits" {
+  var rumors = with_members(["cy", "ann", "bob"], Settings { allowed_sends: 2 })
+  expect rumors.untold("door") == []
+  _ = rumors.queue(door, start)
+  _ = rumors.pack("ann", 100, start)
+  expect rumors.untold("door") == ["cy", "bob"]
+  _ = rumors.queue(news("door", 2), start)
+  expect rumors.untold("door") == ["cy", "ann", "bob"]
+  for member in ["ann", "bob"] { _ = rumors.pack(member, 100, start) }
+  expect rumors.untold("door") == []
 }

@@ -130,6 +130,15 @@ pub fn Model.may_tell(self, peer: Int, entry: Entry) -> Bool {
   })
 }
 
+pub fn Model.untold(self, subject: Int) -> List<Int> {
+  waiting = @waiting()
+  @members.filter(member => waiting.any(entry => {
+    entry.news.subject == subject
+      and not @is_known_to_have(member, entry.news)
+      and not entry.told.has(member)
+  }))
+}
+
 pub fn Model.back_off(edit self, subject: Int, now: MonotonicTime) {
   edit entry = @entry(subject) else panic("no such subject")
   entry.wait = min(entry.wait + entry.wait, @settings.longest_wait)
