@@ -12,10 +12,14 @@ import ./timer { Timer }
 
 pub type Count = item.Count
 pub type Wait = timer.Wait
+pub type SendsPerDoubling = Int where 1 <= it <= 100
 
 pub data Settings {
   // How many times an item is sent before it retires.
   allowed_sends: Count = 12,
+  // If this is set and there are members, it takes the place of allowed_sends. News is allowed this
+  // many sends for each binary digit in the number of members that there are when it arrives.
+  sends_per_doubling: SendsPerDoubling? = none,
   // An item is suppressed once this many different peers have been heard saying it. The peer that
   // first told you is one of them, so with 1, news from a peer is never passed on.
   quiet_after: Count = 8,
@@ -131,7 +135,7 @@ pub fn Rumors.freshness(self, subject: Subject, version: u64) -> Freshness {
 }
 
 // Queues news of your own. If it's newer, it replaces whatever was waiting about its subject, and
-// starts afresh. Otherwise nothing changes. allowed_sends overrides the setting for this item.
+// starts afresh. Otherwise nothing changes. allowed_sends overrides the settings for this item.
 pub fn Rumors.queue(
   edit self,
   take news: News<Subject>,
@@ -180,13 +184,22 @@ pub fn Rumors.queue(
     version,
     payload,
     size,
-    allowed_sends: allowed_sends else @settings.allowed_sends,
+    allowed_sends: allowed_sends else @usual_sends(),
     timer: Timer.start(@settings.first_wait, now, edit @rng),
     holders: @ahead.catch_up(subject, version),
   })
 
   @next_serial += 1
   :newer
+}
+
+// Returns how many sends newer news is allowed, unless it's given its own allowance.
+fn Rumors.usual_sends(self) -> Count {
+  if @settings.sends_per_doubling is some(sends) and not @group.is_empty() {
+    sends * @group.size.bit_width()
+  } else {
+    @settings.allowed_sends
+  }
 }
 
 // Reports news that a peer said, whether to you or to someone else. Newer news is queued, to be

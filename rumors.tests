@@ -11,6 +11,7 @@ fn news(subject: Str, version: u64, size: Size = 10) -> News<Text> {
 test "the defaults are those that the README gives" {
   expect Settings {} == Settings {
     allowed_sends: 12,
+    sends_per_doubling: none,
     quiet_after: 8,
     item_overhead: 0,
     timer_room: 1200,
@@ -456,9 +457,9 @@ fn Trial.step(edit self, edit rng: Rng, subject_count: Count) {
   said = News { subject, version, payload: rng.bytes(rng.below(9)) }
   match rng.below(20) {
     0..=2 => {
-      allowed_sends = 1 + rng.below(5)
+      allowed_sends: Count? = if rng.chance(0.7) { 1 + rng.below(5) } else { none }
       answer = some(@real.queue(said, @now, allowed_sends)) catch _ { none }
-      expect answer == @model.queue(said, @now, allowed_sends)
+      expect answer == @model.queue(said, @now, allowed_sends else @model.usual_sends())
     }
     3..=9 => {
       answer = some(@real.hear(peer, said, @now)) catch _ { none }
@@ -552,6 +553,7 @@ test "any run of calls gives what the model gives" (seed: u32) {
   var rng = random.new(seed)
   settings = Settings {
     allowed_sends: 1 + rng.below(6),
+    sends_per_doubling: if rng.chance(0.5) { 1 + rng.below(4) } else { none },
     quiet_after: 1 + rng.below(4),
     item_overhead: u16(rng.below(3)),
     timer_room: 6 + rng.below(12),

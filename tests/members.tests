@@ -1,6 +1,6 @@
 // Tries the calls and rules that come with members, as a user would.
 
-import rumors { News, Packet, Rumors, Settings }
+import rumors { News, Packet, Rumors, SendsPerDoubling, Settings }
 
 const start = MonotonicTime.distant_past()
 
@@ -205,4 +205,29 @@ test "newer news leaves every member untold again, and nobody is untold while no
   expect rumors.untold("door") == ["cy", "ann", "bob"]
   for member in ["ann", "bob"] { _ = rumors.pack(member, 100, start) }
   expect rumors.untold("door") == []
+}
+
+test "sends per doubling is from 1 to 100" {
+  expect [-1, 0, 1, 100, 101].filter(n => SendsPerDoubling.of(n) is not none) == [1, 100]
+}
+
+test "the sends follow the binary digits in the number of members" {
+  (size, sends) = each((0, 12), (1, 2), (3, 4), (4, 6), (49, 12), (1000, 20))
+  var rumors = with_members(List.filled_by(size, n => "{n}"), Settings { sends_per_doubling: 2 })
+  _ = rumors.queue(door, start)
+  _ = rumors.hear("dee", lamp, start)
+  expect rumors.sends_left("door") == sends and rumors.sends_left("lamp") == sends
+}
+
+test "an item's sends are fixed when it arrives, and its own allowance wins" {
+  var rumors = with_members(["ann"], Settings { sends_per_doubling: 2 })
+  _ = rumors.queue(door, start)
+  for n in 0..48 { rumors.add_member("{n}") }
+  expect rumors.sends_left("door") == 2
+  _ = rumors.queue(news("door", 2), start)
+  expect rumors.sends_left("door") == 12
+
+  _ = rumors.queue(news("door", 3), start, allowed_sends: 5)
+  _ = rumors.hear("ann", lamp, start, allowed_sends: 5)
+  expect rumors.sends_left("door") == 5 and rumors.sends_left("lamp") == 5
 }

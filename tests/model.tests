@@ -49,6 +49,12 @@ pub fn Model.waiting(self) -> List<Entry> {
 
 pub fn Model.size_of(self, news: News<Int>) -> Int { news.payload.size + @settings.item_overhead }
 
+pub fn Model.usual_sends(self) -> Int {
+  per_doubling = @settings.sends_per_doubling else return @settings.allowed_sends
+  if @members.is_empty() { return @settings.allowed_sends }
+  per_doubling * @members.size.to_radix(2, 1).size
+}
+
 // Returns none if the news is refused.
 pub fn Model.queue(
   edit self,
@@ -77,7 +83,7 @@ pub fn Model.drop_item(edit self, subject: Int) {
 }
 
 pub fn Model.hear(edit self, peer: Int, news: News<Int>, now: MonotonicTime) -> Freshness? {
-  freshness = @queue(news, now, @settings.allowed_sends)
+  freshness = @queue(news, now, @usual_sends())
   if freshness is none {
     @replace(news, now, @settings.allowed_sends)
     @drop_item(news.subject)
