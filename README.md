@@ -30,7 +30,7 @@ fn main() {
 }
 ```
 
-demo/member.stet is a whole member of a group, with a packet format, to start from. `stet run demo/main.stet` runs fifty of them on a simulated network that loses packets.
+demo/member.stet is a whole member of a group, with a packet format, to start from. `stet run demo/main.stet` runs fifty of them on a simulated network that loses packets: with pings to ride on, with no traffic, and with three of them in a busy ring.
 
 | Call | What it does |
 |-|-|
@@ -53,7 +53,7 @@ demo/member.stet is a whole member of a group, with a packet format, to start fr
 | `first_wait`, `longest_wait` | 1s, 30s | A timer runs out at random in the second half of its wait. The wait doubles each time the item is sent or the timer runs out. |
 
 ## What to watch for
-- **Gossip can miss a member.** In the demo's group, the defaults miss fewer than 1 in 10,000, and 8 sends with a `quiet_after` of 4 miss about 6 in 1,000. If everyone has to hear, compare whole states now and then too.
+- **Gossip can miss a member.** In the demo's group, the defaults miss fewer than 1 in 20,000, and 8 sends with a `quiet_after` of 4 miss about 5 in 1,000. That's so with pings, with no traffic, and from inside a busy ring. If everyone has to hear, compare whole states now and then too.
 - **Sending an item doesn't mean that it arrived,** so one busy link can use up all of its sends, and three members in a busy ring can keep a rumor from everyone else. Call `acknowledge` when you learn that a packet arrived, or straight after `pack` on a reliable link.
 - **The list that you give `pack_overdue` has to be all of your peers.** If an item's timer has run out and everyone in the list is known to have it, it's suppressed and retires unsent. A peer that you leave out, or that comes later, isn't told. Until then the item can still ride to a new peer. An empty list retires nothing, and the timer backs off.
 - **`TooLarge` from `hear` means that the news was newer,** so act on it then. It's never passed on, but its version counts as seen, and any older item about its subject is dropped. `TooLarge` from `queue` changes nothing, so you can shorten your news and try the same version again.

@@ -5,7 +5,17 @@ import rumors { Settings }
 import ./member { Datagram, Id, Member }
 
 pub const member_count = 50
+const ring_size = 3
 const tick = 50ms
+
+// The packets that members send anyway. With pings, each member pings one at random about five
+// times a second. In a busy ring, the first three each ping the next at every tick, and the rest
+// are idle.
+pub table Traffic | title: Str {
+  pings           | "With pings to ride on"
+  idle            | "With no traffic"
+  busy_ring       | "With three members in a busy ring"
+}
 
 pub data Group {
   members: List<Member>,
@@ -25,14 +35,15 @@ pub fn Group.new(seed: Int, now: MonotonicTime, settings: Settings = Settings {}
   Group { members, rng, now }
 }
 
-// A member that's pinging does so about five times a second.
-pub fn Group.step(edit self, is_pinging: Bool) {
+pub fn Group.step(edit self, traffic: Traffic) {
   @now += tick
   var datagrams = List<Datagram>()
   for id, edit member in @members {
-    if is_pinging and @rng.chance(0.25) {
+    if traffic is :pings and @rng.chance(0.25) {
       peer = (id + 1 + @rng.below(member_count - 1)) % member_count
       datagrams.push(member.ping(Id(peer), @now))
+    } else if traffic is :busy_ring and id < ring_size {
+      datagrams.push(member.ping(Id((id + 1) % ring_size), @now))
     }
 
     if member.next_wake() is some(time) and time <= @now {
@@ -48,8 +59,8 @@ pub fn Group.step(edit self, is_pinging: Bool) {
   }
 }
 
-pub fn Group.run_until_quiet(edit self, is_pinging: Bool) {
-  while @members.any(member => member.next_wake() is not none) { @step(is_pinging) }
+pub fn Group.run_until_quiet(edit self, traffic: Traffic) {
+  while @members.any(member => member.next_wake() is not none) { @step(traffic) }
 }
 
 pub fn Group.count_informed(self, subject: Id, status: Str) -> Int {

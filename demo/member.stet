@@ -14,22 +14,19 @@ const length_size = 2
 pub type Id = u16
 pub data Datagram { recipient: Id, bytes: List<u8> }
 
-pub type Member {
-  id: Id,
-  peers: List<Id>,
-  rumors: Rumors<Id, Id>,
-  pub readonly statuses: Map<Id, Text> = Map(),
-}
+pub type Member { id: Id, rumors: Rumors<Id, Id>, pub readonly statuses: Map<Id, Text> = Map() }
 
 // A real program would take its seed from Random.
-pub fn Member.new(id: Id, take peers: List<Id>, settings: Settings, seed: Int) -> Member {
+pub fn Member.new(id: Id, peers: [Id], settings: Settings, seed: Int) -> Member {
   sized = Settings {
     ..settings,
     item_overhead: length_size,
     timer_room: packet_limit - header_size,
   }
 
-  Member { id, peers, rumors: Rumors.new(sized, seed) }
+  var rumors = Rumors<Id, Id>.new(sized, seed)
+  for peer in peers { rumors.add_member(peer) }
+  Member { id, rumors }
 }
 
 // The version has to grow each time, even across a restart.
@@ -49,7 +46,7 @@ pub fn Member.next_wake(self) -> MonotonicTime? { @rumors.next_deadline() }
 
 pub fn Member.wake(edit self, now: MonotonicTime) -> List<Datagram> {
   var datagrams = List<Datagram>()
-  while @rumors.pack_overdue(@peers, now) is some(packet) {
+  while @rumors.pack_overdue(now: now) is some(packet) {
     datagrams.push(@encode(packet.recipient, packet.news))
   }
 
