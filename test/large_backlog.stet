@@ -6,13 +6,15 @@ import rumors { News, Rumors, Settings }
 
 const small_count = 100
 const large_count = 100_000
+const member_count = 10_000
 
 // A call that visited every item would be up to 1,000 times slower in the large backlog. Missing
 // the cache makes it a few times slower, and the rest allows for a busy machine.
 const max_slowdown = 100
 
-// This one does visit every item, so it's only timed.
-const full_visit = "pack 100 times for a peer that has them all"
+// These do visit every item, so they're only timed.
+const all_known = "pack 100 times for a peer that has them all"
+const all_held_back = "pack 100 times for a member that they're all held back from"
 
 const settings = Settings { allowed_sends: 4 }
 const start = MonotonicTime.distant_past()
@@ -50,7 +52,7 @@ fn time_calls(item_count: Size) -> Times {
   var times: Times = Map()
   times["hear the items"] = timed(() => fill(edit rumors, item_count, 1))
   times["replace them"] = timed(() => fill(edit rumors, item_count, 2))
-  times[full_visit] = timed(() => {
+  times[all_known] = timed(() => {
     for _ in 0..100 {
       count_sends(edit sends, rumors.pack(0, settings.timer_room, start))
     }
@@ -72,7 +74,26 @@ fn time_calls(item_count: Size) -> Times {
     }
   })
 
-  if sends.any(count => count != 2 * settings.allowed_sends) { panic("a count is wrong") }
+  // Member 1 has the first send of each item, and then has to wait for the others.
+  fill(edit rumors, item_count, 4)
+  for member in 0..member_count { rumors.add_member(member) }
+  for news in rumors.pack(1, Int.max_value(), start) { sends[news.subject] += 1 }
+  times[all_held_back] = timed(() => {
+    for _ in 0..100 {
+      count_sends(edit sends, rumors.pack(1, settings.timer_room, start))
+    }
+  })
+
+  times["send each {settings.allowed_sends - 1} times to members in turn"] = timed(() => {
+    var member = 2
+    while rumors.waiting_count() > 0 {
+      count_sends(edit sends, rumors.pack(member % member_count, settings.timer_room, start))
+      member += 1
+      check_patience(began)
+    }
+  })
+
+  if sends.any(count => count != 3 * settings.allowed_sends) { panic("a count is wrong") }
   times
 }
 
@@ -83,7 +104,7 @@ fn main() {
     slowdown =
       time.float_seconds() / small_times[label].float_seconds() / F64(large_count / small_count)
     Console.print("  {label}: {time.ms()} ms, or {slowdown.to_fixed(1)} times as long for each")
-    if label != full_visit and slowdown > F64(max_slowdown) {
+    if label != all_known and label != all_held_back and slowdown > F64(max_slowdown) {
       panic("it takes too long to {label}")
     }
   }
