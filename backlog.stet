@@ -97,9 +97,10 @@ pub fn Backlog.forget_peer(edit self, peer: Peer) {
 // Goes through the items by rank, and chooses each that the recipient isn't known to have, that
 // isn't held back from it, and that fits in the room that's still left.
 pub fn Backlog.choose(self, recipient: Peer, group: Set<Peer>, room: Int) -> List<Subject> {
+  proved require group.is_empty() or group.has(recipient)
   claim terminates
   claim every subject in result {
-    @items.get(subject) is some(item) and not item.holders.has(recipient)
+    @items.get(subject) is some(item) and item.may_go_to(recipient, group)
   }
 
   claim result.sum(subject => @size_of(subject)) <= max(room, 0)
@@ -109,7 +110,7 @@ pub fn Backlog.choose(self, recipient: Peer, group: Set<Peer>, room: Int) -> Lis
 
   claim every subject, item in @items {
     result.has(subject)
-      or item.holders.has(recipient)
+      or not item.may_go_to(recipient, group)
       or @size_ahead_of(item, result) + item.size > room
   }
 
@@ -125,7 +126,7 @@ pub fn Backlog.choose(self, recipient: Peer, group: Set<Peer>, room: Int) -> Lis
 
     invariant 0 <= room_left and room_left == room - chosen.sum(subject => @size_of(subject))
     invariant every subject in chosen {
-      @items.get(subject) is some(item) and not item.holders.has(recipient)
+      @items.get(subject) is some(item) and item.may_go_to(recipient, group)
     }
 
     invariant every subject in chosen {
@@ -138,7 +139,7 @@ pub fn Backlog.choose(self, recipient: Peer, group: Set<Peer>, room: Int) -> Lis
 
     invariant every subject, item in @items {
       chosen.has(subject)
-        or item.holders.has(recipient)
+        or not item.may_go_to(recipient, group)
         or @size_ahead_of(item, chosen) + item.size > room
         or any left in rest.entries() { left.key == item.rank() }
     }

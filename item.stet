@@ -41,6 +41,8 @@ pub fn Item.count(self, member: Peer) -> Sends { @counts.get(member) else 0 }
 // Says whether a member has to wait for another, that may lack the item, to catch up with its
 // count.
 pub fn Item.is_held_back(self, member: Peer, group: Set<Peer>) -> Bool {
+  claim result == not @has_lowest_count(member, group)
+
   // The search ends at the first member that the item has had nothing to do with, so its time
   // doesn't grow with the group. With a count of 0 it would go through them all.
   count = @count(member)
@@ -49,9 +51,36 @@ pub fn Item.is_held_back(self, member: Peer, group: Set<Peer>) -> Bool {
 
 // Of the members that may lack the item, returns those that have the lowest count.
 pub fn Item.next_in_line(self, group: Set<Peer>) -> List<Peer> {
+  claim every peer: Peer {
+    result.has(peer) == (group.has(peer) and @may_go_to(peer, group))
+  }
+
+  // Members never all wait for each other.
+  claim result.is_empty() == every member in group { @holders.has(member) }
+
   lacking = group.keys().filter(member => not @holders.has(member))
   lowest = lacking.map(member => @count(member)).min() else return []
+  prove any member in group { not @holders.has(member) and @count(member) == lowest }
+  prove every member in group { @holders.has(member) or @count(member) >= lowest }
   lacking.filter(member => @count(member) == lowest)
+}
+
+// No member that may lack the item has a lower count than this one.
+pub spec fn Item.has_lowest_count(self, member: Peer, group: Set<Peer>) -> Bool {
+  every other in group { @holders.has(other) or @count(member) <= @count(other) }
+}
+
+// The recipient may lack the item. If there are members, it's one of them, and it's its turn.
+pub spec fn Item.may_go_to(self, recipient: Peer, group: Set<Peer>) -> Bool {
+  not @holders.has(recipient)
+    and (group.is_empty() or (group.has(recipient) and @has_lowest_count(recipient, group)))
+}
+
+// The recipient's count has gone up by one if it's a member, and no other count has changed.
+pub spec fn Item.is_tallied(self, was: Item<Peer>, recipient: Peer, group: Set<Peer>) -> Bool {
+  every peer: Peer {
+    @count(peer) == was.count(peer) + (if peer == recipient and group.has(peer) { 1 } else { 0 })
+  }
 }
 
 // Larger items go first, since small ones can fill the gaps that they leave.

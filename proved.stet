@@ -11,6 +11,8 @@ pub type Call =
   | pack_overdue(List<Text>)
   | forget_peer(Text)
   | forget(Text)
+  | add_member(Text)
+  | remove_member(Text)
 
 // Makes the calls, and returns how many packets carried news about a subject. It leaves out calls
 // that could replace, suppress or forget that news.
@@ -44,6 +46,8 @@ pub fn count_sends(
       }
       :forget_peer(peer) => rumors.forget_peer(peer)
       :forget(other) => if other != subject { rumors.forget(other) }
+      :add_member(peer) => rumors.add_member(peer)
+      :remove_member(peer) => rumors.remove_member(peer)
     }
   }
 
@@ -84,7 +88,7 @@ pub fn is_sent_by_timers(
 
 // Calls pack_overdue at each deadline, as a user does when no more news comes.
 pub fn follow_deadlines(edit rumors: Rumors<Text, Text>, peers: [Text]) {
-  require not peers.is_empty()
+  require not rumors.members().is_empty() or not peers.is_empty()
 
   // The member goes quiet, apart from any timer whose deadline never comes.
   claim terminates
@@ -110,7 +114,8 @@ pub fn follow_deadlines(edit rumors: Rumors<Text, Text>, peers: [Text]) {
 }
 
 // Acknowledges a version for a peer, makes the calls, and returns whether the peer was sent that
-// version or an older one. It leaves out calls that forget the peer or the subject.
+// version or an older one. It leaves out calls that forget the peer or the subject, or remove the
+// peer.
 pub fn is_told_again(
   edit rumors: Rumors<Text, Text>,
   holder: Text,
@@ -140,6 +145,8 @@ pub fn is_told_again(
       }
       :forget_peer(peer) => if peer != holder { rumors.forget_peer(peer) }
       :forget(other) => if other != subject { rumors.forget(other) }
+      :add_member(peer) => rumors.add_member(peer)
+      :remove_member(peer) => if peer != holder { rumors.remove_member(peer) }
     }
 
     if told.any(news => news.subject == subject and news.version <= version) { return true }
@@ -188,6 +195,8 @@ fn make_call(edit rumors: Rumors<Text, Text>, call: Call, now: MonotonicTime) ->
     }
     :forget_peer(peer) => rumors.forget_peer(peer)
     :forget(subject) => rumors.forget(subject)
+    :add_member(peer) => rumors.add_member(peer)
+    :remove_member(peer) => rumors.remove_member(peer)
   }
 
   []

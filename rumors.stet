@@ -83,7 +83,10 @@ pub type Rumors<Subject: Key + Copy + Owned, Peer: Key + Copy + Owned> {
     }
   }
   // Only an acknowledgment puts a peer ahead of us, and it stays so until we've seen its version.
-  claim every pub method except [acknowledge, forget, forget_peer] { @only_caught_up(old self) }
+  claim every pub method except [acknowledge, forget, forget_peer, remove_member] {
+    @only_caught_up(old self)
+  }
+  claim every pub method except [add_member, remove_member] { identical(@group, old @group) }
 
 // Give each member of a group its own seed, or their timers will all run out together.
 pub fn Rumors.new(settings: Settings, seed: i128) -> Rumors<Subject, Peer> {
@@ -92,6 +95,7 @@ pub fn Rumors.new(settings: Settings, seed: i128) -> Rumors<Subject, Peer> {
     not result.is_ahead(peer, subject, version)
   }
 
+  claim result.group.is_empty()
   claim identical(result.rng, random.new(fold_seed(seed)))
 
   Rumors {
@@ -157,7 +161,7 @@ pub fn Rumors.queue(
   // Newer news is what waits now, with all of its sends.
   claim if succeeds and is_newer {
     @is_waiting(given)
-      and @sends_left(given.subject) == (allowed_sends else @settings.allowed_sends)
+      and @sends_left(given.subject) == (allowed_sends else (old self).usual_sends())
   }
 
   // Just those peers are taken to have it that have already acknowledged it.
@@ -177,6 +181,7 @@ pub fn Rumors.queue(
   size = news.payload.size + @settings.item_overhead
   if size > @settings.timer_room { fail TooLarge { size, timer_room: @settings.timer_room } }
 
+  allowance = allowed_sends else @usual_sends()
   News { subject, version, payload } = take news
   @versions[subject] = version
   @backlog.put(subject, Item {
@@ -184,7 +189,7 @@ pub fn Rumors.queue(
     version,
     payload,
     size,
-    allowed_sends: allowed_sends else @usual_sends(),
+    allowed_sends: allowance,
     timer: Timer.start(@settings.first_wait, now, edit @rng),
     holders: @ahead.catch_up(subject, version),
   })
@@ -195,6 +200,14 @@ pub fn Rumors.queue(
 
 // Returns how many sends newer news is allowed, unless it's given its own allowance.
 fn Rumors.usual_sends(self) -> Count {
+  claim if @settings.sends_per_doubling is some(sends) and @group.size > 0 {
+    every digits in 1..=63 {
+      if (1 << (digits - 1)) <= @group.size < (1 << digits) { result == sends * digits }
+    }
+  } else {
+    result == @settings.allowed_sends
+  }
+
   if @settings.sends_per_doubling is some(sends) and not @group.is_empty() {
     sends * @group.size.bit_width()
   } else {
@@ -231,7 +244,7 @@ pub fn Rumors.hear(
       @sends_left(given.subject) == 0
     } else {
       @is_waiting(given)
-        and @sends_left(given.subject) == (allowed_sends else @settings.allowed_sends)
+        and @sends_left(given.subject) == (allowed_sends else (old self).usual_sends())
     }
   }
 
@@ -303,9 +316,10 @@ pub fn Rumors.acknowledge(edit self, peer: Peer, subject: Subject, version: u64)
   claim if @item(subject) is some(item) {
     (old self).item(subject) is some(was)
       and item.holders.has(peer) == (was.holders.has(peer) or version >= item.version)
+      and identical(item.counts, was.counts)
   }
 
-  claim @changed_only_holder(peer, old self) and @changed_only(subject, old self)
+  claim @changed_only_peer(peer, old self) and @changed_only(subject, old self)
   claim every other: Peer, about: Subject, unseen: u64 {
     @is_ahead(other, about, unseen)
       == ((old self).is_ahead(other, about, unseen)
@@ -322,12 +336,7 @@ pub fn Rumors.acknowledge(edit self, peer: Peer, subject: Subject, version: u64)
 // Forgets what a peer is known to have, and how often it has been sent each item. Call it when the
 // peer restarts. A member stays a member.
 pub fn Rumors.forget_peer(edit self, peer: Peer) {
-  claim every _, item in @backlog.items { not item.holders.has(peer) }
-  claim @changed_only_holder(peer, old self)
-  claim every other: Peer, subject: Subject, version: u64 {
-    @is_ahead(other, subject, version)
-      == (other != peer and (old self).is_ahead(other, subject, version))
-  }
+  claim @has_forgotten(peer, old self)
 
   @backlog.forget_peer(peer)
   @ahead.forget_peer(peer)
@@ -338,21 +347,49 @@ pub fn Rumors.members(self) -> List<Peer> { @group.keys() }
 
 // Makes a peer a member, and keeps what it's known to have. Don't add yourself. While there are
 // members, nobody else is sent anything.
-pub fn Rumors.add_member(edit self, peer: Peer) { @group.add(peer) }
+pub fn Rumors.add_member(edit self, peer: Peer) {
+  spec earlier = (old self).members()
+
+  claim @members() == if earlier.has(peer) { earlier } else { earlier + [peer] }
+  claim identical(@backlog.items, old @backlog.items) and @changed_only_peer(peer, old self)
+  claim earlier.has(peer) or every _, item in @backlog.items { item.count(peer) == 0 }
+
+  @group.add(peer)
+}
 
 // Removes a member, and forgets it as a peer. If it isn't a member, nothing changes.
 pub fn Rumors.remove_member(edit self, peer: Peer) {
+  claim @members() == (old self).members().filter(member => member != peer)
+  claim if (old @group).has(peer) {
+    @has_forgotten(peer, old self)
+  } else {
+    identical(self, old self)
+  }
+
   if not @group.has(peer) { return }
 
   @forget_peer(peer)
+  remove_in_order(edit @group, peer)
+}
 
-  // swap_remove would lose the order.
-  @group.retain(member => member != peer)
+// swap_remove would be quicker, but would lose the order that the members joined in.
+fn remove_in_order<Peer: Key + Copy + Owned>(edit group: Set<Peer>, peer: Peer) {
+  claim group.keys() == (old group).keys().filter(member => member != peer)
+  claim every other: Peer {
+    group.has(other) == (other != peer and (old group).has(other))
+  }
+
+  group.retain(member => member != peer)
 }
 
 // Returns the members that may lack a subject's waiting item and haven't been sent it, in the order
 // that they joined.
 pub fn Rumors.untold(self, subject: Subject) -> List<Peer> {
+  claim every peer: Peer {
+    result.has(peer)
+      == (@is_member(peer) and @may_lack(peer, subject) and @count(peer, subject) == 0)
+  }
+
   item = @backlog.items.get(subject) else return []
   @members().filter(member => not item.holders.has(member) and item.count(member) == 0)
 }
@@ -372,6 +409,7 @@ pub fn Rumors.pack(
   claim (old self).may_send(result, recipient)
   claim @counted(result, old self)
   claim @backed_off(result, old self, now)
+  claim @tallied(result, recipient, old self)
   claim (old self).is_in_order(result)
   claim (old self).favors_least_repeated(result, recipient, room)
   claim @overdue_count(now) <= (old self).overdue_count(now)
@@ -388,6 +426,7 @@ pub fn Rumors.pack(
     invariant before.may_send(packed, recipient)
     invariant @counted(packed, before)
     invariant @backed_off(packed, before, now)
+    invariant @tallied(packed, recipient, before)
     invariant @overdue_count(now) <= before.overdue_count(now)
 
     item = @backlog.take_out(subject)
@@ -424,13 +463,19 @@ pub fn Rumors.pack_overdue(
   claim if result is some(packet) { (old self).size_of_all(packet.news) <= @settings.timer_room }
 
   claim if result is some(packet) {
-    peers.has(packet.recipient) and (old self).may_send(packet.news, packet.recipient)
+    @is_peer(packet.recipient, peers) and (old self).may_send(packet.news, packet.recipient)
   }
 
   claim if result is some(packet) {
     @counted_or_retired(packet.news, old self, peers, now)
   } else {
     @counted_or_retired([], old self, peers, now)
+  }
+
+  claim if result is some(packet) {
+    @tallied(packet.news, packet.recipient, old self)
+  } else {
+    @has_same_counts(old self)
   }
 
   // What it sends backs off. So does an overdue item if there are no peers, and no other.
@@ -455,7 +500,7 @@ pub fn Rumors.pack_overdue(
     packet.news.first() is some(lead)
       and (old self).item(lead.subject) is some(first)
       and every _, item in old @backlog.items {
-        first.timer.deadline <= item.timer.deadline or peers.all(peer => item.holders.has(peer))
+        first.timer.deadline <= item.timer.deadline or @is_known_to_all(item, peers)
       }
   }
 
@@ -465,7 +510,7 @@ pub fn Rumors.pack_overdue(
   claim if result is none {
     every _, item in old @backlog.items {
       if item.timer.deadline <= now and item.timer.deadline < MonotonicTime.distant_future() {
-        peers.all(peer => item.holders.has(peer))
+        @is_known_to_all(item, peers)
       }
     }
   }
@@ -487,6 +532,7 @@ pub fn Rumors.pack_overdue(
   loop {
     decreases @overdue_count(now)
     invariant @counted_or_retired([], before, peers, now)
+    invariant @has_same_counts(before)
     invariant @overdue_count(now) <= before.overdue_count(now)
     invariant every subject, item in @backlog.items {
       if before.item(subject) is some(was) {
@@ -497,7 +543,7 @@ pub fn Rumors.pack_overdue(
     // This follows from those above, but the proof is much quicker when it's said from both sides.
     invariant every subject, was in before.backlog.items {
       (@item(subject) is some(item) and item.timer.deadline == was.timer.deadline)
-        or peers.all(peer => was.holders.has(peer))
+        or before.is_known_to_all(was, peers)
     }
 
     subject = try @backlog.next_turn()
@@ -506,7 +552,7 @@ pub fn Rumors.pack_overdue(
     prove before.item(subject) is some(first) and first.timer == item.timer
     if @rng.choice(@candidates(item, peers)) is some(recipient) {
       prove every _, was in before.backlog.items {
-        item.timer.deadline <= was.timer.deadline or peers.all(peer => was.holders.has(peer))
+        item.timer.deadline <= was.timer.deadline or before.is_known_to_all(was, peers)
       }
 
       spec ready = self
@@ -522,6 +568,9 @@ pub fn Rumors.pack_overdue(
 
 // Returns the peers that an item's timer may send it to.
 fn Rumors.candidates(self, item: Item<Peer>, peers: [Peer]) -> List<Peer> {
+  claim every peer in result { @is_peer(peer, peers) and item.may_go_to(peer, @group) }
+  claim result.is_empty() == @is_known_to_all(item, peers)
+
   if @group.is_empty() { return peers.filter(peer => not item.holders.has(peer)) }
 
   item.next_in_line(@group)
@@ -536,12 +585,13 @@ fn Rumors.pack_with_lead(
   recipient: Peer,
   now: MonotonicTime,
 ) -> List<News<Subject>> {
-  proved require @item(subject) is some(item) and not item.holders.has(recipient)
+  proved require @item(subject) is some(item) and item.may_go_to(recipient, @group)
   claim result.first() is some(first) and first.subject == subject
   claim (old self).size_of_all(result) <= @settings.timer_room
   claim (old self).may_send(result, recipient)
   claim @counted(result, old self)
   claim @backed_off(result, old self, now)
+  claim @tallied(result, recipient, old self)
   claim (old self).fills_behind_lead(result, recipient)
   claim if (old @backlog).items[subject].timer.has_run_out(now) {
     @overdue_count(now) < (old self).overdue_count(now)
@@ -590,7 +640,7 @@ fn Rumors.pack_with_lead(
 // Starts an item's timer again without sending it.
 fn Rumors.put_off(edit self, subject: Subject, now: MonotonicTime) {
   proved require @backlog.items.has(subject)
-  claim @counted([], old self) and @changed_only(subject, old self)
+  claim @counted([], old self) and @has_same_counts(old self) and @changed_only(subject, old self)
   claim @item(subject) is some(item)
     and item.timer.is_backed_off((old @backlog).items[subject].timer, @settings.longest_wait, now)
     and not item.timer.has_run_out(now)
@@ -630,7 +680,8 @@ fn Rumors.send(
     and result.payload == old item.payload
   claim @sends_left(subject) == (old item).sends_left() - 1
   claim if @item(subject) is some(back) {
-    identical(back, Item { ..old item, sends: back.sends, timer: back.timer })
+    identical(back, Item { ..old item, sends: back.sends, counts: back.counts, timer: back.timer })
+      and back.is_tallied(old item, recipient, @group)
       and back.timer.is_backed_off(old item.timer, @settings.longest_wait, now)
   }
 
@@ -682,13 +733,36 @@ pub fn Rumors.forget(edit self, subject: Subject) {
 internal fn Rumors.is_needless(self, subject: Subject, peers: [Peer], now: MonotonicTime) -> Bool {
   @backlog.items.get(subject) is some(item)
     and item.timer.has_run_out(now)
-    and not peers.is_empty()
-    and peers.all(peer => item.holders.has(peer))
+    and not @is_alone(peers)
+    and @is_known_to_all(item, peers)
+}
+
+fn Rumors.is_known_to_all(self, item: Item<Peer>, peers: [Peer]) -> Bool {
+  if @group.is_empty() {
+    peers.all(peer => item.holders.has(peer))
+  } else {
+    @group.all(member => item.holders.has(member))
+  }
 }
 
 // The claims above are written in these terms, which are never compiled.
 
 spec fn Rumors.item(self, subject: Subject) -> Item<Peer>? { @backlog.items.get(subject) }
+
+internal spec fn Rumors.is_member(self, peer: Peer) -> Bool { @group.has(peer) }
+
+// The timers' peers are the members, or the given list if there are none.
+spec fn Rumors.is_peer(self, peer: Peer, peers: [Peer]) -> Bool {
+  if @group.is_empty() { peers.has(peer) } else { @group.has(peer) }
+}
+
+internal spec fn Rumors.may_lack(self, peer: Peer, subject: Subject) -> Bool {
+  @item(subject) is some(item) and not item.holders.has(peer)
+}
+
+internal spec fn Rumors.count(self, member: Peer, subject: Subject) -> Int {
+  @item(subject)?.count(member) else 0
+}
 
 internal spec fn Rumors.waiting_subjects(self) -> [Subject] { @backlog.items.keys() }
 
@@ -698,9 +772,7 @@ internal spec fn Rumors.overdue_count(self, now: MonotonicTime) -> Int {
 
 // The subject's timer has run out, and one of the peers isn't known to have its item.
 internal spec fn Rumors.is_owed(self, subject: Subject, peers: [Peer], now: MonotonicTime) -> Bool {
-  @item(subject) is some(item)
-    and item.timer.has_run_out(now)
-    and peers.any(peer => not item.holders.has(peer))
+  @item(subject) is some(item) and item.timer.has_run_out(now) and not @is_known_to_all(item, peers)
 }
 
 spec fn Rumors.is_unseen(self, subject: Subject, version: u64) -> Bool {
@@ -740,6 +812,8 @@ spec fn Rumors.may_wait(self, subject: Subject, item: Item<Peer>) -> Bool {
     and item.size <= @settings.timer_room
     and 0 <= item.serial < @next_serial
     and @settings.first_wait <= item.timer.wait <= @settings.longest_wait
+    // It keeps counts only for members.
+    and every member, count in item.counts { @group.has(member) and count <= item.sends }
 }
 
 spec fn Rumors.is_taken_out(self, subject: Subject, item: Item<Peer>) -> Bool {
@@ -761,6 +835,7 @@ spec fn Rumors.is_waiting(self, news: News<Subject>) -> Bool {
 spec fn Rumors.is_fresh(self, subject: Subject, now: MonotonicTime) -> Bool {
   @item(subject) is some(item)
     and item.sends == 0
+    and item.counts.is_empty()
     and item.timer.wait == @settings.first_wait
     and item.timer.runs_from(now)
     and every _, other in @backlog.items { other.serial <= item.serial }
@@ -770,11 +845,10 @@ spec fn Rumors.size_of_all(self, packet: [News<Subject>]) -> Int {
   packet.sum(news => @size_of(news))
 }
 
-// The packet has only news that's waiting and that the recipient isn't known to have, and none
-// twice.
+// The packet has only news that's waiting and that may go to the recipient, and none twice.
 spec fn Rumors.may_send(self, packet: [News<Subject>], recipient: Peer) -> Bool {
   (every news in packet {
-    @is_waiting(news) and @item(news.subject) is some(item) and not item.holders.has(recipient)
+    @is_waiting(news) and @item(news.subject) is some(item) and item.may_go_to(recipient, @group)
   })
     and every j in 0..packet.size {
       every i in 0..j { packet[i].subject != packet[j].subject }
@@ -782,7 +856,7 @@ spec fn Rumors.may_send(self, packet: [News<Subject>], recipient: Peer) -> Bool 
 }
 
 // Each item in the packet has one send fewer than before, and every other has just as many. Apart
-// from that, only timers have changed.
+// from that, only timers and members' counts have changed.
 spec fn Rumors.counted(self, packet: [News<Subject>], before: Rumors<Subject, Peer>) -> Bool {
   @changed_only_sends(before) and every subject: Subject { @is_counted(subject, packet, before) }
 }
@@ -816,12 +890,41 @@ spec fn Rumors.is_counted(
 spec fn Rumors.changed_only_sends(self, before: Rumors<Subject, Peer>) -> Bool {
   @settings == before.settings
     and identical(@versions, before.versions)
+    and identical(@group, before.group)
     and @next_serial == before.next_serial
     and every subject, item in @backlog.items {
       before.item(subject) is some(was)
-        and identical(item, Item { ..was, sends: item.sends, timer: item.timer })
+        and identical(item, Item {
+          ..was,
+          sends: item.sends,
+          counts: item.counts,
+          timer: item.timer,
+        })
         and item.sends >= was.sends
     }
+}
+
+// Each item in the packet has added it to the recipient's count, and no other count has changed.
+spec fn Rumors.tallied(
+  self,
+  packet: [News<Subject>],
+  recipient: Peer,
+  before: Rumors<Subject, Peer>,
+) -> Bool {
+  every subject, item in @backlog.items {
+    before.item(subject) is some(was)
+      and if packet.any(news => news.subject == subject) {
+        item.is_tallied(was, recipient, before.group)
+      } else {
+        identical(item.counts, was.counts)
+      }
+  }
+}
+
+spec fn Rumors.has_same_counts(self, before: Rumors<Subject, Peer>) -> Bool {
+  every subject, item in @backlog.items {
+    before.item(subject) is some(was) and identical(item.counts, was.counts)
+  }
 }
 
 // The timer of each item in the packet has backed off, and no other timer has changed.
@@ -850,7 +953,7 @@ spec fn Rumors.was_put_off(
   now: MonotonicTime,
 ) -> Bool {
   was.timer.has_run_out(now)
-    and peers.is_empty()
+    and @is_alone(peers)
     and item.timer.is_backed_off(was.timer, @settings.longest_wait, now)
     and not item.timer.has_run_out(now)
 }
@@ -876,7 +979,7 @@ spec fn Rumors.favors_least_repeated(
   every subject, item in @backlog.items { @gets_its_turn(subject, item, packet, recipient, room) }
 }
 
-// An item that the recipient may lack is left out only if it doesn't fit beside the packet's items
+// An item that may go to the recipient is left out only if it doesn't fit beside the packet's items
 // that go before it.
 spec fn Rumors.gets_its_turn(
   self,
@@ -887,7 +990,7 @@ spec fn Rumors.gets_its_turn(
   room: Int,
 ) -> Bool {
   packet.any(news => news.subject == subject)
-    or item.holders.has(recipient)
+    or not item.may_go_to(recipient, @group)
     or item.size + @backlog.size_ahead_of(item, packet.map(news => news.subject)) > room
 }
 
@@ -901,16 +1004,32 @@ spec fn Rumors.fills_behind_lead(self, packet: [News<Subject>], recipient: Peer)
   }
 }
 
-// The same items are waiting, and all that's changed is whether this peer is known to have them.
-spec fn Rumors.changed_only_holder(self, peer: Peer, before: Rumors<Subject, Peer>) -> Bool {
+// Nothing is known of what the peer has or has been sent, and nothing else about an item has
+// changed.
+spec fn Rumors.has_forgotten(self, peer: Peer, before: Rumors<Subject, Peer>) -> Bool {
+  @changed_only_peer(peer, before)
+    and (every _, item in @backlog.items {
+      not item.holders.has(peer) and not item.counts.has(peer)
+    })
+    and every other: Peer, subject: Subject, version: u64 {
+      @is_ahead(other, subject, version)
+        == (other != peer and before.is_ahead(other, subject, version))
+    }
+}
+
+// The same items are waiting, with the same sends and timers. All that's changed in them is this
+// peer's count, and whether it's known to have them.
+spec fn Rumors.changed_only_peer(self, peer: Peer, before: Rumors<Subject, Peer>) -> Bool {
   @settings == before.settings
     and identical(@versions, before.versions)
     and every subject: Subject {
       if @item(subject) is some(item) {
         before.item(subject) is some(was)
-          and identical(item, Item { ..was, holders: item.holders })
+          and identical(item, Item { ..was, holders: item.holders, counts: item.counts })
           and every other: Peer {
-            other == peer or item.holders.has(other) == was.holders.has(other)
+            other == peer
+              or (item.holders.has(other) == was.holders.has(other)
+                and item.counts.get(other) == was.counts.get(other))
           }
       } else {
         before.item(subject) is none
@@ -919,7 +1038,7 @@ spec fn Rumors.changed_only_holder(self, peer: Peer, before: Rumors<Subject, Pee
 }
 
 spec fn Rumors.changed_only(self, subject: Subject, before: Rumors<Subject, Peer>) -> Bool {
-  @settings == before.settings and every other: Subject {
+  @settings == before.settings and identical(@group, before.group) and every other: Subject {
     other == subject
       or (identical(@item(other), before.item(other)) and @version(other) == before.version(other))
   }
@@ -931,7 +1050,8 @@ proof fn Rumors.retiring_does_not_affect_riders(
   packet: [News<Subject>],
   recipient: Peer,
 ) {
-  require @settings == before.settings and @fills_behind_lead(packet, recipient)
+  require @settings == before.settings and identical(@group, before.group)
+  require @fills_behind_lead(packet, recipient)
   require every news in packet { @backlog.items.has(news.subject) }
   require every subject, item in @backlog.items {
     before.item(subject) is some(was) and identical(item, was)
