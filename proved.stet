@@ -181,6 +181,60 @@ pub fn spreads_stale_news(
   false
 }
 
+// Makes the calls, and returns how many more packets carried a subject's item to a busy peer than
+// to a quiet member that was untold. It leaves out calls that could replace the item, that say the
+// quiet one has it, or that forget or remove either of the two. Other members may come and go.
+pub fn lead_of_busy_peer(
+  edit rumors: Rumors<Text, Text>,
+  subject: Text,
+  busy: Text,
+  quiet: Text,
+  calls: [(MonotonicTime, Call)],
+) -> Int {
+  require rumors.untold(subject).has(quiet)
+
+  // So however many packets go to one peer, it can't use up the sends that another is waiting for.
+  claim result <= 1
+
+  var to_busy = 0, to_quiet = 0
+  for (now, call) in calls {
+    invariant to_busy <= to_quiet + 1
+    invariant rumors.is_member(quiet)
+    invariant rumors.sends_left(subject) == 0
+      or (rumors.may_lack(quiet, subject)
+        and rumors.count(quiet, subject) == to_quiet
+        and rumors.count(busy, subject) >= to_busy)
+
+    var told: Text? = none
+    match call {
+      :queue(news) => if news.subject != subject {
+        _ = rumors.queue(news, now) catch _ { continue }
+      }
+      :hear(peer, news) => if news.subject != subject
+          or (peer != quiet and rumors.freshness(subject, news.version) != :newer) {
+        _ = rumors.hear(peer, news, now) catch _ { continue }
+      }
+      :acknowledge(peer, about, version) => if peer != quiet or about != subject {
+        rumors.acknowledge(peer, about, version)
+      }
+      :pack(peer, room) => if carries(rumors.pack(peer, room, now), subject) { told = peer }
+      :pack_overdue(peers) => if rumors.pack_overdue(peers, now) is some(packet)
+          and carries(packet.news, subject) {
+        told = packet.recipient
+      }
+      :forget_peer(peer) => if peer != busy and peer != quiet { rumors.forget_peer(peer) }
+      :forget(other) => rumors.forget(other)
+      :add_member(peer) => rumors.add_member(peer)
+      :remove_member(peer) => if peer != busy and peer != quiet { rumors.remove_member(peer) }
+    }
+
+    if told == busy { to_busy += 1 }
+    if told == quiet { to_quiet += 1 }
+  }
+
+  to_busy - to_quiet
+}
+
 // Returns the news that the call sent, or called newer.
 fn make_call(edit rumors: Rumors<Text, Text>, call: Call, now: MonotonicTime) -> List<News<Text>> {
   match call {
