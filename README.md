@@ -1,5 +1,5 @@
 # rumors
-Holds news until it can ride on a packet that you're sending anyway, as the members of a gossiping group do. Each item is sent a limited number of times, the least repeated go first, and an item goes quiet once enough peers have said it. One that finds no ride gets a packet of its own from a timer that backs off, or retires if every peer has it by then.
+Holds news until it can ride on a packet that you're sending anyway, as the members of a gossiping group do. Each item is sent a limited number of times, shared among the members. The least repeated go first, and an item goes quiet once enough peers have said it. One that finds no ride gets a packet of its own from a timer that backs off, or retires if every member has it by then.
 
 The package does no input or output. You pass in the time and send the packets, in your own format.
 
@@ -14,6 +14,9 @@ fn main() {
   var rumors = Rumors<Text, Text>.new(Settings { allowed_sends: 2 }, Random.below(1 << 62))
   now = Clock.monotonic()
 
+  // Add everyone in the group but yourself.
+  for peer in ["ann", "bob"] { rumors.add_member(peer) }
+
   // A payload is the whole message as it goes on the wire, with its subject and version.
   _ = rumors.queue(News { subject: "door", version: 2, payload: "door 2 open".bytes }, now)
   _ = rumors.hear("ann", News { subject: "lamp", version: 7, payload: "lamp 7 lit".bytes }, now)
@@ -23,7 +26,7 @@ fn main() {
 
   // No other packet comes along, so the timers send the rest. A real program waits for each deadline.
   while rumors.next_deadline() is some(deadline) {
-    while rumors.pack_overdue(["ann", "bob"], deadline) is some(packet) {
+    while rumors.pack_overdue(now: deadline) is some(packet) {
       for news in packet.news { Console.print("{news.subject} is sent to {packet.recipient}") }
     }
   }
@@ -34,50 +37,77 @@ demo/member.stet is a whole member of a group, with a packet format, to start fr
 
 | Call | What it does |
 |-|-|
+| `add_member(peer)` | Makes a peer a member, if it isn't one, and keeps what it's known to have. |
+| `remove_member(peer)` | Removes a member, and forgets it as `forget_peer` does. For anyone else it changes nothing. |
 | `queue(news, now)` | Queues your own news if it's newer, and returns `:newer`, `:same` or `:older`. |
 | `hear(peer, news, now)` | Does the same for what a peer said, and notes that the peer has it and has repeated it. Newer news counts as seen even if it's too large. |
 | `acknowledge(peer, subject, version)` | Notes that a peer has that version, without counting a repeat. It isn't sent that or an older one, even if the news only reaches you later. |
 | `pack(recipient, room, now)` | Returns the news to attach to a packet with `room` bytes to spare, and counts it as sent. |
 | `next_deadline()` | Says when to call `pack_overdue` next. |
-| `pack_overdue(peers, now)` | Returns a packet and its recipient if a timer has run out, and retires overdue items that every peer has. Give it all of your peers, and call it until it returns none. |
-| `forget_peer(peer)` | Forgets what a peer is known to have, for when it restarts. |
+| `pack_overdue(now: now)` | Returns a packet and its recipient if a timer has run out, and retires overdue items that every member has. Call it until it returns none. |
+| `forget_peer(peer)` | Forgets what a peer is known to have and has been sent, for when it restarts. A member stays a member. |
 | `forget(subject)` | Drops a subject's item, its version and its acknowledgments. |
+| `members()` | Lists the members, in the order that they joined. |
+| `untold(subject)` | Lists those of them that may lack the subject's item and whose count is 0. If no item is waiting, there are none. |
 | `version`, `freshness`, `sends_left`, `waiting_count` | Read the state. |
 
 | Setting | Default | Meaning |
 |-|-|-|
-| `allowed_sends` | 12 | How often an item is sent, on rides and by timers together. `queue` and `hear` can override it for an item, as when the group has grown. |
+| `allowed_sends` | 12 | How often an item is sent, on rides and by timers together. `queue` and `hear` can give an item its own allowance, which wins over this setting and the next. |
+| `sends_per_doubling` | off | From 1 to 100. While there are members, news is allowed this many sends for each binary digit in their number, in place of `allowed_sends`. With 2, that's 4 sends for 3 members, 12 for 49 and 20 for 1,000. It's fixed when the news arrives. |
 | `quiet_after` | 8 | How many different peers have to say an item to suppress it, including the one that first told you. |
 | `item_overhead` | 0 | The bytes that your format adds to each payload. |
 | `timer_room` | 1200 | The room for news in a timer's packet. `queue` and `hear` fail with `TooLarge` for newer news that needs more. |
 | `first_wait`, `longest_wait` | 1s, 30s | A timer runs out at random in the second half of its wait. The wait doubles each time the item is sent or the timer runs out. |
 
+## Members
+While there are members, a packet to anyone else is empty. What such a peer says or acknowledges still counts.
+
+**Members take turns.** Each item has a count for each member, of how often it has been sent there, on rides and by timers together. It's held back from a member while another that may lack it has a lower count. A held-back item takes no room, loses no send and keeps its timer. So of twelve packets to one busy member, only the first carries it, and the other sends are kept for the rest of the group.
+
+- A timer's recipient is drawn evenly from the members that may lack its item and have the lowest count.
+- A member that has said or acknowledged an item holds nobody back. Sending it to a member doesn't count as that, since the packet may be lost.
+- Newer news starts with every count at 0. A member's counts are 0 when it joins and when it's forgotten, so it then gets an item's sends until it has caught up.
+
+**With no members,** nobody takes turns. An item rides to any peer that may lack it, so one busy link can use up its sends. The timers then need a list of all your peers, as in `pack_overdue(peers, now)`. With no list or an empty one, they retire nothing and back off. While there are members, the list is ignored.
+
 ## What to watch for
 - **Gossip can miss a member.** In the demo's group, the defaults miss fewer than 1 in 20,000, and 8 sends with a `quiet_after` of 4 miss about 5 in 1,000. That's so with pings, with no traffic, and from inside a busy ring. If everyone has to hear, compare whole states now and then too.
-- **Sending an item doesn't mean that it arrived,** so one busy link can use up all of its sends, and three members in a busy ring can keep a rumor from everyone else. Call `acknowledge` when you learn that a packet arrived, or straight after `pack` on a reliable link.
-- **The list that you give `pack_overdue` has to be all of your peers.** If an item's timer has run out and everyone in the list is known to have it, it's suppressed and retires unsent. A peer that you leave out, or that comes later, isn't told. Until then the item can still ride to a new peer. An empty list retires nothing, and the timer backs off.
+- **Remove a member that has gone.** It still takes its turns, and if you send it no packets, an item that has been to everyone else waits for its timer.
+- **A member that joins late can miss news.** If an item's timer has run out and every member is known to have it, it's suppressed and retires unsent. Until then it can still go to a newcomer.
 - **`TooLarge` from `hear` means that the news was newer,** so act on it then. It's never passed on, but its version counts as seen, and any older item about its subject is dropped. `TooLarge` from `queue` changes nothing, so you can shorten your news and try the same version again.
 - **Each subject's version is kept until you `forget` it,** so that an echo can't restart a rumor. An acknowledgment of a version that you haven't seen is kept until you see it, or forget the subject or the peer.
 - **It believes what it's told.** Check who sent a packet before you call `hear` or `acknowledge`.
 
-With 100,000 items waiting, hearing or sending one takes about 2 µs. Packing also steps over the items that the recipient has, which takes 10 to 20 ms if it has all of them. That's for each packet, so hearing 40,000 items from one peer and replying after each takes about 12 s.
+With 100,000 items waiting, hearing or sending one takes about 2 µs. Packing also steps over the items that the recipient has or that are held back from it. That takes about 10 ms if it has all of them, and about 20 ms if they're all held back. It's paid for each packet, so hearing 40,000 items from one peer and replying after each takes about 13 s, and queuing them with a packet to one busy member after each takes about 15 s.
+
+A ride's time and an item's memory grow only with the peers that it has been sent to or that are known to have it. Sending each of 10,000 items to 12 of 10,000 members takes under 0.1 s. A timer's packet and `untold` do visit every member, in up to 0.1 ms for 10,000, and `remove_member` visits every member and every item.
 
 ## What's proved
+Here the timers' peers are the members, or the given list if there are none.
+
 **News**
-- Newer news replaces older, and starts with all of its sends and a timer at `first_wait`. Older or repeated news displaces nothing, and nor does news that `queue` refuses. A subject's version never goes down unless you `forget` it.
+- Newer news replaces older, and starts with every count at 0, a timer at `first_wait`, and all of the sends that its own allowance or the settings give it. Older or repeated news displaces nothing, and nor does news that `queue` refuses. A subject's version never goes down unless you `forget` it.
 - Once you've heard a version, whatever its size, nothing older about that subject is sent or called newer, until you forget the subject. If `hear` refuses it, nothing about the subject waits until a higher version comes.
 - Each packet that carries an item costs it exactly one send, and it waits until it has none left, unless it's replaced, suppressed or forgotten.
 - An item is suppressed in just two ways: when `quiet_after` different peers have said it, and when `pack_overdue` finds it overdue and known to every one of at least one peer.
 - Without newer news, no call revives an item, gives it back a send or shortens its wait. After `forget`, any news about that subject counts as newer.
 
+**Members**
+- While there are members, an item is sent only to a member, and never while another member that may lack it has a lower count. That covers rides, a timer's own item and those that ride with it.
+- Each send to a member adds one to that count and to no other. An item keeps counts only for members that it has been sent to, and a member's counts are 0 when it joins or is forgotten.
+- From when a member is untold, no peer gets more than one send of that item ahead of it, for as long as it may lack the item and neither of them is forgotten or removed.
+- Adding or removing a member never changes an item's sends left or its timer. Adding one keeps what it's known to have, and removing one forgets it as a peer. The members stay in the order that they joined, and no other call changes them.
+- `untold` gives just the members that may lack the waiting item and have a count of 0.
+
 **Packets**
 - A packet's payloads and their overhead fit in its room. It has only the newest versions, none twice, and nothing that the recipient is known to have.
-- A peer that has acknowledged a version is never sent that or an older one, whether the acknowledgment or the news came first, until you forget the peer or the subject.
-- `pack` puts the least sent items first. Ties go to the one that the fewest peers have said, then to the largest, and then to the oldest. It leaves out an item that the recipient may lack only if that doesn't fit beside the packet's items that go before it.
+- A peer that has acknowledged a version is never sent that or an older one, whether the acknowledgment or the news came first, until you forget the peer or the subject, or remove that member.
+- `pack` puts the least sent items first. Ties go to the one that the fewest peers have said, then to the largest, and then to the oldest. It leaves out an item that the recipient may lack only if the rules for members forbid it, or it doesn't fit beside the packet's items that go before it.
 - A timer's packet starts with the item whose timer ran out first, of those that some peer may lack. The rest of it is filled as `pack` would fill it.
 
 **Timers**
-- A timer runs out in the second half of its wait. The wait doubles, up to `longest_wait`, and starts again each time the item is sent. It can also do so when it has run out and `pack_overdue` is given no peers. Nothing else moves a timer, apart from newer news.
+- A timer runs out in the second half of its wait. The wait doubles, up to `longest_wait`, and starts again each time the item is sent. It can also do so when it has run out and `pack_overdue` has no peers. Nothing else moves a timer, apart from newer news.
 - `next_deadline` is the earliest of all the timers, and `pack_overdue` sends nothing before it.
 - `pack` and `pack_overdue` always come to an end, and so does calling `pack_overdue` with the same time until it returns none. By then it has sent every overdue item that one of the peers may lack, and retired the other overdue ones unless there are no peers. No timer is left overdue.
 - With at least one peer and no more news, calling `pack_overdue` at each deadline ends with nothing waiting.
@@ -92,8 +122,9 @@ With 100,000 items waiting, hearing or sending one takes about 2 µs. Packing al
 ## What's only tested
 - **Randomness:** that different seeds give different deadlines and recipients, that every bit of a seed counts, and that the draws are even.
 - **The defaults:** their values, and how many members they miss. test/reach.stet repeats that measure in the demo's group of 50, which loses a tenth of its packets. Other groups will differ.
+- **Order:** that `untold` lists each member once, in the order that they joined.
 - **Memory:** that an early acknowledgment is dropped once its news has arrived.
-- **Speed:** that a nearly full packet skips the items that are too large, and that queuing, hearing, acknowledging, forgetting a subject, retiring an item and finding the next timer don't visit every item. tests/large.tests runs out of time if one does. test/large_backlog.stet prints the times above, and fails only if an item costs 100 times what it does in a small backlog.
+- **Speed:** that a nearly full packet skips the items that are too large, and that queuing, hearing, acknowledging, forgetting a subject, retiring an item and finding the next timer don't visit every item. Nor does a packet to a peer that isn't a member, and a ride doesn't visit every member. tests/large.tests runs out of time if one does. test/large_backlog.stet prints the times for 100,000 items, and fails only if an item costs 100 times what it does in a small backlog.
 
 Random runs of calls are also compared with a plain model, in tests/model.tests.
 
