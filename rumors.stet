@@ -561,7 +561,7 @@ pub fn Rumors.pack_overdue(
       return Packet { recipient, news: packed }
     }
 
-    // A member that hasn't found its group yet has told nobody, so it keeps the item.
+    // Until we've found our group there's nobody to tell, so we keep the item.
     if @is_alone(peers) { @put_off(subject, now) } else { @retire(subject) }
   }
 }
@@ -737,6 +737,7 @@ internal fn Rumors.is_needless(self, subject: Subject, peers: [Peer], now: Monot
     and @is_known_to_all(item, peers)
 }
 
+// Every one of the timers' peers is known to have the item. Only proofs use this too.
 fn Rumors.is_known_to_all(self, item: Item<Peer>, peers: [Peer]) -> Bool {
   if @group.is_empty() {
     peers.all(peer => item.holders.has(peer))
