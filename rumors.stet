@@ -613,6 +613,8 @@ fn Rumors.pack_with_lead(
 
   prove every other, _ in @backlog.items { other != subject and before.backlog.items.has(other) }
   prove @backed_off(riders, before, now)
+  prove @tallied(riders, recipient, before)
+  prove @changed_only_sends(before)
   spec rode = riders
   spec before_lead = self
   packed = [@send(subject, lead, recipient, now)] + riders
@@ -632,6 +634,12 @@ fn Rumors.pack_with_lead(
 
   prove every other, item in @backlog.items {
     other == subject or (before_lead.item(other) is some(same) and identical(item, same))
+  }
+
+  prove @changed_only_sends(before)
+  prove @sends_left(subject) == before.sends_left(subject) - 1
+  prove if @item(subject) is some(item) {
+    item.is_tallied(before.backlog.items[subject], recipient, before.group)
   }
 
   packed
