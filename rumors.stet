@@ -576,7 +576,11 @@ fn Rumors.candidates(self, item: Item<Peer>, peers: [Peer]) -> List<Peer> {
   item.next_in_line(@group)
 }
 
-fn Rumors.is_alone(self, peers: [Peer]) -> Bool { @group.is_empty() and peers.is_empty() }
+fn Rumors.is_alone(self, peers: [Peer]) -> Bool {
+  claim result == (@group.size + peers.size == 0)
+
+  @group.is_empty() and peers.is_empty()
+}
 
 // Packs an overdue item, and then whatever can ride along with it.
 fn Rumors.pack_with_lead(
