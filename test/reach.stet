@@ -1,20 +1,20 @@
 // Repeats the README's measure of how many members a rumor misses in the demo's group, with each
 // kind of traffic. The seeds are fixed, so the counts are too.
 
+import parallel
 import rumors { Settings }
 import ../demo/group { Group, Traffic, member_count }
 
 // Returns how many in 10,000 of the other members never hear what one announces.
-fn miss_rate(settings: Settings, traffic: Traffic, run_count: Int) -> F64 {
-  var missed = 0
-  for seed in 0..run_count {
+fn miss_rate(settings: Settings, traffic: Traffic, run_count: Size) -> F64 {
+  misses = parallel.filled_by(run_count, seed => {
     var group = Group.new(seed, MonotonicTime.distant_past(), settings)
     group.members[0].announce(1, "here", group.now)
     group.run_until_quiet(traffic)
-    missed += member_count - group.count_informed(0, "here")
-  }
+    member_count - group.count_informed(0, "here")
+  })
 
-  10_000.0 * F64(missed) / F64(run_count * (member_count - 1))
+  10_000.0 * F64(misses.sum()) / F64(run_count * (member_count - 1))
 }
 
 fn main() {
