@@ -1,7 +1,7 @@
 # Notes
 
 ## Open questions about the spec
-None.
+- **What should a smaller room do to a waiting item that no longer fits?** The ticket only names a negative room as refused. But sending such an item would break rule 2, dropping it rule 3, and keeping it for rides alone rules 7 and 9. So that change is refused too (rule 12). The cost is that the old room stays in force until those items have gone, and more large news can come meanwhile. If the change should win, which rule gives way?
 
 ## Rules that must always hold
 1. Newer news replaces older news and starts a fresh count. Older or repeated news never displaces it, even after it has retired.
@@ -15,6 +15,9 @@ None.
 9. With at least one member or listed peer, and no more news, following the deadlines ends with nothing waiting.
 10. While there are members, an item is sent only to a member, and never while another member that may lack it has a lower count. A count is how often the item has been sent to that member, on rides and by timers, since the member joined or was last forgotten.
 11. Adding or removing a member never changes an item's sends left or its timer.
+12. Every waiting item fits in the timers' room that's in force. A change of room is refused just when the room is negative or a waiting item, with its overhead, needs more.
+13. A refused change of room leaves everything as it was.
+14. Changing the room never sends anything or moves a timer.
 
 ## Other rules
 - Suppression retires the whole item, so it takes no more rides either.
@@ -29,7 +32,7 @@ None.
 - If two payloads have the same subject and version, the first is kept.
 - Hearing older news from a peer changes nothing, and doesn't hurry the timer.
 - A peer that's forgotten or removed still counts toward suppressing the items that it has said, and can't count twice.
-- A negative room gives an empty packet. A room over `timer_room` is used in full.
+- On a ride, a negative room gives an empty packet, and a room over `timer_room` is used in full.
 - A timer whose deadline is `MonotonicTime.distant_future()` never runs out. That time never comes, so rule 9 doesn't cover an item whose waits reach it.
 - Members are listed in the order that they joined. Adding one again, or removing a peer that isn't one, changes nothing.
 - Adding a member keeps what it's known to have. Removing one forgets it as a peer, and forgetting a peer leaves it a member.
@@ -40,3 +43,4 @@ None.
 - A member is untold about a subject if it may lack the waiting item and its count is 0.
 - With `sends_per_doubling` on and at least one member, newer news is allowed that many sends for each binary digit in the number of members. That's fixed when the news arrives, and an allowance given for the item wins.
 - Neither a ride's time nor an item's memory grows with the members that the item has had nothing to do with. Drawing a timer's recipient, listing the untold and removing a member may each visit every member.
+- An item that every member has still stands in the way of a smaller room, since a member may join or be forgotten before it retires.
