@@ -82,6 +82,13 @@ pub fn Backlog.next_turn(self) -> Subject? {
   @by_turn.first()?.value
 }
 
+// Returns the room that the largest item takes, or 0 if there are none. It visits every item.
+pub fn Backlog.largest_size(self) -> Size {
+  var largest: Size = 0
+  for _, item in @items { largest = max(largest, item.size) }
+  largest
+}
+
 // Notes that a peer has this version, which is as good as having any before it.
 pub fn Backlog.add_holder(edit self, peer: Peer, subject: Subject, version: u64) {
   if edit @items.get(subject) is some(item) and version >= item.version { item.holders.add(peer) }

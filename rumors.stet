@@ -13,6 +13,7 @@ import ./timer { Timer }
 pub type Count = item.Count
 pub type Wait = timer.Wait
 pub type SendsPerDoubling = Int where 1 <= it <= 100
+pub type Room = Int where it >= 0
 
 pub data Settings {
   // How many times an item is sent before it retires.
@@ -26,8 +27,8 @@ pub data Settings {
   // The bytes that your packet format adds to each payload, such as a length in front of it.
   item_overhead: u16 = 0,
   // The room for news in a packet that a timer sends. News that needs more is refused, since it
-  // might never be sent.
-  timer_room: Size = 1200,
+  // might never be sent. set_timer_room changes it later.
+  timer_room: Room = 1200,
   // How long a new item waits for a ride, at most. That doubles each time the item is sent or its
   // timer runs out, up to longest_wait.
   first_wait: Wait = 1s,
@@ -50,6 +51,16 @@ pub data TooLarge { size: Int, timer_room: Size }
 TooLarge is Shown {
   fn text(self) -> Text {
     "the news takes {@size} bytes, but timer_room is {@timer_room}"
+  }
+}
+
+// The least room is the size of the largest waiting item with its overhead, or 0 if none is
+// waiting.
+pub data RoomTooSmall { room: Int, least_room: Size }
+
+RoomTooSmall is Shown {
+  fn text(self) -> Text {
+    "timer_room can't be {@room}, since it has to be at least {@least_room}"
   }
 }
 
@@ -434,6 +445,21 @@ pub fn Rumors.pack(
   }
 
   packed
+}
+
+// Returns the room for news in a timer's packet that's now in force.
+pub fn Rumors.timer_room(self) -> Room { @settings.timer_room }
+
+// Changes the room for news in a timer's packet, and nothing else. It fails if the room is
+// negative, or if a waiting item needs more, since its timer could then never send it.
+pub fn Rumors.set_timer_room(edit self, room: Int) fails RoomTooSmall {
+  // Every item fits the room that's in force, so only a smaller one has to visit them.
+  if room < @settings.timer_room {
+    least_room = @backlog.largest_size()
+    if room < least_room { fail RoomTooSmall { room, least_room } }
+  }
+
+  @settings.timer_room = room
 }
 
 // Returns when to call pack_overdue next, or none if nothing is waiting. Ask again after any
