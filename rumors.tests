@@ -499,6 +499,15 @@ fn Trial.change_members(edit self, edit rng: Rng) {
   }
 }
 
+fn Trial.change_room(edit self, room: Int) {
+  is_made = @model.set_timer_room(room)
+  if is_made {
+    @real.set_timer_room(room)
+  } else {
+    expect @real.set_timer_room(room) fails RoomTooSmall { .. }
+  }
+}
+
 fn Trial.check_overdue(edit self, listed: [Int]) {
   packet = @real.pack_overdue(listed, @now)
   peers: List<Int> = if @model.members.is_empty() { listed } else { @model.members }
@@ -526,6 +535,7 @@ fn Trial.check_overdue(edit self, listed: [Int]) {
 
 fn Trial.compare(edit self, subject_count: Count) {
   expect @real.members() == @model.members
+  expect @real.timer_room() == @model.settings.timer_room
 
   waiting = @model.waiting()
   for subject in 0..subject_count {
@@ -564,9 +574,15 @@ test "any run of calls gives what the model gives" (seed: u32) {
   var trial = Trial { real: Rumors.new(settings, seed), model: Model { settings } }
   subject_count = 1 + rng.below(12)
   has_members = each(false, true)
+  changes_room = each(false, true)
   for _ in 0..150 {
     if has_members and rng.chance(0.15) {
       trial.change_members(edit rng)
+      trial.compare(subject_count)
+    }
+
+    if changes_room and rng.chance(0.15) {
+      trial.change_room(rng.between(-1, 20))
       trial.compare(subject_count)
     }
 

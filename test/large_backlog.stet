@@ -15,6 +15,7 @@ const max_slowdown = 100
 // These do visit every item, so they're only timed.
 const all_known = "pack 100 times for a peer that has them all"
 const all_held_back = "pack 100 times for a member that they're all held back from"
+const shrinking = "make the timers' room smaller 100 times"
 
 const settings = Settings { allowed_sends: 4 }
 const start = MonotonicTime.distant_past()
@@ -52,6 +53,15 @@ fn time_calls(item_count: Size) -> Times {
   var times: Times = Map()
   times["hear the items"] = timed(() => fill(edit rumors, item_count, 1))
   times["replace them"] = timed(() => fill(edit rumors, item_count, 2))
+  rumors.set_timer_room(settings.timer_room + 100)
+  times[shrinking] = timed(() => {
+    for subject in 0..100 {
+      // Without another call between them, the optimizer would visit the items just once.
+      rumors.acknowledge(0, subject, 2)
+      rumors.set_timer_room(rumors.timer_room() - 1) catch e { panic("{e}") }
+    }
+  })
+
   times[all_known] = timed(() => {
     for _ in 0..100 {
       count_sends(edit sends, rumors.pack(0, settings.timer_room, start))
@@ -104,7 +114,7 @@ fn main() {
     slowdown =
       time.float_seconds() / small_times[label].float_seconds() / F64(large_count / small_count)
     Console.print("  {label}: {time.ms()} ms, or {slowdown.to_fixed(1)} times as long for each")
-    if label != all_known and label != all_held_back and slowdown > F64(max_slowdown) {
+    if not [shrinking, all_known, all_held_back].has(label) and slowdown > F64(max_slowdown) {
       panic("it takes too long to {label}")
     }
   }

@@ -1,7 +1,7 @@
 // Makes many calls on a large backlog. Each test takes under a second while a call visits only a
 // few items, and minutes if it visits them all. So if one runs out of time, don't give it more.
 
-import rumors { News, Rumors, Settings }
+import rumors { News, RoomTooSmall, Rumors, Settings }
 
 const item_count = 100_000
 const start = MonotonicTime.distant_past()
@@ -55,6 +55,17 @@ test "a call about one subject doesn't visit the others" {
   }
 
   expect rumors.waiting_count() == 0
+}
+
+test "asking for the same room or a larger one visits no items" {
+  var rumors = large_backlog()
+  rumors.set_timer_room(39)
+  for room in 40..40 + item_count {
+    rumors.set_timer_room(room)
+    rumors.set_timer_room(room)
+  }
+
+  expect rumors.set_timer_room(38) fails RoomTooSmall { room: 38, least_room: 39 }
 }
 
 test "a packet to a peer that isn't a member visits no items" {

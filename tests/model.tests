@@ -127,6 +127,13 @@ pub fn Model.remove_member(edit self, peer: Int) {
   @members.retain(member => member != peer)
 }
 
+// Returns whether the change was made.
+pub fn Model.set_timer_room(edit self, room: Int) -> Bool {
+  if room < 0 or @waiting().any(entry => @size_of(entry.news) > room) { return false }
+  @settings.timer_room = room
+  true
+}
+
 pub fn Model.may_tell(self, peer: Int, entry: Entry) -> Bool {
   if @is_known_to_have(peer, entry.news) { return false }
   if @members.is_empty() { return true }
