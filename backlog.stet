@@ -84,6 +84,9 @@ pub fn Backlog.next_turn(self) -> Subject? {
 
 // Returns the room that the largest item takes, or 0 if there are none. It visits every item.
 pub fn Backlog.largest_size(self) -> Size {
+  claim every _, item in @items { item.size <= result }
+  claim result == 0 or any _, item in @items { item.size == result }
+
   var largest: Size = 0
   for _, item in @items { largest = max(largest, item.size) }
   largest

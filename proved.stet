@@ -13,6 +13,7 @@ pub type Call =
   | forget(Text)
   | add_member(Text)
   | remove_member(Text)
+  | set_timer_room(Int)
 
 // Makes the calls, and returns how many packets carried news about a subject. It leaves out calls
 // that could replace, suppress or forget that news.
@@ -48,6 +49,7 @@ pub fn count_sends(
       :forget(other) => if other != subject { rumors.forget(other) }
       :add_member(peer) => rumors.add_member(peer)
       :remove_member(peer) => rumors.remove_member(peer)
+      :set_timer_room(room) => rumors.set_timer_room(room) catch _ {}
     }
   }
 
@@ -147,6 +149,7 @@ pub fn is_told_again(
       :forget(other) => if other != subject { rumors.forget(other) }
       :add_member(peer) => rumors.add_member(peer)
       :remove_member(peer) => if peer != holder { rumors.remove_member(peer) }
+      :set_timer_room(room) => rumors.set_timer_room(room) catch _ {}
     }
 
     if told.any(news => news.subject == subject and news.version <= version) { return true }
@@ -226,6 +229,7 @@ pub fn lead_of_busy_peer(
       :forget(other) => rumors.forget(other)
       :add_member(peer) => rumors.add_member(peer)
       :remove_member(peer) => if peer != busy and peer != quiet { rumors.remove_member(peer) }
+      :set_timer_room(room) => rumors.set_timer_room(room) catch _ {}
     }
 
     if told == busy { to_busy += 1 }
@@ -251,6 +255,7 @@ fn make_call(edit rumors: Rumors<Text, Text>, call: Call, now: MonotonicTime) ->
     :forget(subject) => rumors.forget(subject)
     :add_member(peer) => rumors.add_member(peer)
     :remove_member(peer) => rumors.remove_member(peer)
+    :set_timer_room(room) => rumors.set_timer_room(room) catch _ {}
   }
 
   []

@@ -98,6 +98,7 @@ pub type Rumors<Subject: Key + Copy + Owned, Peer: Key + Copy + Owned> {
     @only_caught_up(old self)
   }
   claim every pub method except [add_member, remove_member] { identical(@group, old @group) }
+  claim every pub method except [set_timer_room] { @settings == old @settings }
 
 // Give each member of a group its own seed, or their timers will all run out together.
 pub fn Rumors.new(settings: Settings, seed: i128) -> Rumors<Subject, Peer> {
@@ -162,6 +163,10 @@ pub fn Rumors.queue(
   spec is_newer = newest is none or (newest is some(seen) and given.version > seen)
 
   claim fails == (is_newer and @size_of(given) > @settings.timer_room)
+  claim if fails TooLarge(refusal) {
+    refusal.size == @size_of(given) and refusal.timer_room == @timer_room()
+  }
+
   claim if succeeds {
     (result == :newer) == is_newer and (result == :same) == (newest == given.version)
   }
@@ -240,6 +245,10 @@ pub fn Rumors.hear(
   spec freshness_before = (old self).freshness(given.subject, given.version)
 
   claim fails == (freshness_before == :newer and @size_of(given) > @settings.timer_room)
+  claim if fails TooLarge(refusal) {
+    refusal.size == @size_of(given) and refusal.timer_room == @timer_room()
+  }
+
   claim if succeeds { result == freshness_before }
   claim if freshness_before == :older { identical(self, old self) }
 
@@ -453,6 +462,18 @@ pub fn Rumors.timer_room(self) -> Room { @settings.timer_room }
 // Changes the room for news in a timer's packet, and nothing else. It fails if the room is
 // negative, or if a waiting item needs more, since its timer could then never send it.
 pub fn Rumors.set_timer_room(edit self, room: Int) fails RoomTooSmall {
+  claim succeeds == (old self).all_fit(room)
+  claim if succeeds { @timer_room() == room } else { identical(self, old self) }
+
+  // Nothing is sent or dropped, no timer moves, and the other settings stay as they are.
+  claim identical(self, Rumors { ..old self, settings: @settings })
+  claim @settings == Settings { ..old @settings, timer_room: @timer_room() }
+
+  // A refusal gives the least room that would have been taken.
+  claim if fails RoomTooSmall(refusal) {
+    refusal.room == room and @all_fit(refusal.least_room) and not @all_fit(refusal.least_room - 1)
+  }
+
   // Every item fits the room that's in force, so only a smaller one has to visit them.
   if room < @settings.timer_room {
     least_room = @backlog.largest_size()
@@ -862,6 +883,12 @@ spec fn Rumors.is_taken_out(self, subject: Subject, item: Item<Peer>) -> Bool {
 
 spec fn Rumors.size_of(self, news: News<Subject>) -> Int {
   news.payload.size + @settings.item_overhead
+}
+
+// The room isn't negative, and each waiting item would fit in it alone.
+spec fn Rumors.all_fit(self, room: Int) -> Bool {
+  room >= 0
+    and every _, item in @backlog.items { item.payload.size + @settings.item_overhead <= room }
 }
 
 spec fn Rumors.is_waiting(self, news: News<Subject>) -> Bool {
