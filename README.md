@@ -45,11 +45,12 @@ demo/member.stet is a whole member of a group, with a packet format, to start fr
 | `pack(recipient, room, now)` | Returns the news to attach to a packet with `room` bytes to spare, and counts it as sent. |
 | `next_deadline()` | Says when to call `pack_overdue` next. |
 | `pack_overdue(now: now)` | Returns a packet and its recipient if a timer has run out, and retires overdue items that every member has. Call it until it returns none. |
+| `set_timer_room(room)` | Changes the room for news in a timer's packet, or fails with `RoomTooSmall` and changes nothing. |
 | `forget_peer(peer)` | Forgets what a peer is known to have and has been sent, for when it restarts. A member stays a member. |
 | `forget(subject)` | Drops a subject's item, its version and its acknowledgments. |
 | `members()` | Lists the members, in the order that they joined. |
 | `untold(subject)` | Lists those of them that may lack the subject's item and whose count is 0. If no item is waiting, there are none. |
-| `version`, `freshness`, `sends_left`, `waiting_count` | Read the state. |
+| `version`, `freshness`, `sends_left`, `waiting_count`, `timer_room` | Read the state. |
 
 | Setting | Default | Meaning |
 |-|-|-|
@@ -57,7 +58,7 @@ demo/member.stet is a whole member of a group, with a packet format, to start fr
 | `sends_per_doubling` | off | From 1 to 100. While there are members, news is allowed this many sends for each binary digit in their number, in place of `allowed_sends`. With 2, that's 4 sends for 3 members, 12 for 49 and 20 for 1,000. It's fixed when the news arrives. |
 | `quiet_after` | 8 | How many different peers have to say an item to suppress it, including the one that first told you. |
 | `item_overhead` | 0 | The bytes that your format adds to each payload. |
-| `timer_room` | 1200 | The room for news in a timer's packet. `queue` and `hear` fail with `TooLarge` for newer news that needs more. |
+| `timer_room` | 1200 | The room for news in a timer's packet. `queue` and `hear` fail with `TooLarge` for newer news that needs more. `set_timer_room` changes it later. |
 | `first_wait`, `longest_wait` | 1s, 30s | A timer runs out at random in the second half of its wait. The wait doubles each time the item is sent or the timer runs out. |
 
 ## Members
@@ -71,6 +72,23 @@ While there are members, a packet to anyone else is empty. What such a peer says
 
 **With no members,** nobody takes turns. An item rides to any peer that may lack it, so one busy link can use up its sends. The timers then need a list of all your peers, as in `pack_overdue(peers, now)`. With no list or an empty one, they retire nothing and back off. While there are members, the list is ignored.
 
+## Changing the room
+When your packet size changes, give the timers a new room. `timer_room()` reads the one that's in force.
+
+```stet
+rumors.set_timer_room(packet_size - header_size) catch refusal {
+  Log.line("the room is still {rumors.timer_room()}, and can't go below {refusal.least_room}")
+}
+```
+
+If the call returns, the change is made, as it always is for the same room or a larger one. The timers then fill their packets by the new room, and newer news is judged too large by it, whether it's queued or heard. Nothing is sent, no timer moves, and all else stays as it was. A ride still uses the room that you give `pack`.
+
+**A room is refused if it's negative, or if a waiting item wouldn't fit in it** with its overhead, since its timer could never send it. The call then fails with `RoomTooSmall`, and changes nothing. The refusal's `least_room` is the smallest room that would be taken now.
+
+After a refusal, the old room is still in force, so the timers' packets may be too large for your network, and more large news can come in. You can ask for `least_room` meanwhile, and ask again once the large items have retired. To clear the way sooner, replace them with shorter news, or `forget` their subjects, which drops their versions too.
+
+**A larger room doesn't bring back news that was refused.** You can queue your own again with the same version. Heard news has already counted as seen, so hearing that version again is a repeat, and queues nothing.
+
 ## What to watch for
 - **Gossip can miss a member.** In the demo's group, the defaults miss fewer than 1 in 20,000, and 8 sends with a `quiet_after` of 4 miss about 5 in 1,000. That's so with pings, with no traffic, and from inside a busy ring. If everyone has to hear, compare whole states now and then too.
 - **Remove a member that has gone.** It still takes its turns, and if you send it no packets, an item that has been to everyone else waits for its timer.
@@ -81,7 +99,7 @@ While there are members, a packet to anyone else is empty. What such a peer says
 
 With 100,000 items waiting, hearing or sending one takes about 2 µs. Packing also steps over the items that the recipient has or that are held back from it. That takes about 10 ms if it has all of them, and about 20 ms if they're all held back. It's paid for each packet, so hearing 40,000 items from one peer and replying after each takes about 13 s, and queuing them with a packet to one busy member after each takes about 15 s.
 
-A ride's time and an item's memory grow only with the peers that it has been sent to or that are known to have it. Sending each of 10,000 items to 12 of 10,000 members takes under 0.1 s. A timer's packet and `untold` do visit every member, in up to 0.1 ms for 10,000, and `remove_member` visits every member and every item.
+A ride's time and an item's memory grow only with the peers that it has been sent to or that are known to have it. Sending each of 10,000 items to 12 of 10,000 members takes under 0.1 s. A timer's packet and `untold` do visit every member, in up to 0.1 ms for 10,000, and `remove_member` visits every member and every item. Asking for a smaller room visits every item, in about 0.4 ms for 100,000.
 
 ## What's proved
 Here the timers' peers are the members, or the given list if there are none.
@@ -113,6 +131,11 @@ Here the timers' peers are the members, or the given list if there are none.
 - With at least one peer and no more news, calling `pack_overdue` at each deadline ends with nothing waiting.
 - `new` starts its random generator from your seed, if that fits in a u64. Any other is first folded into one.
 
+**The timers' room**
+- A change is refused just when the room is negative or a waiting item needs more. A refusal leaves everything as it was, and gives the least room that would be taken.
+- A change that's made sets the room and nothing else, so it sends nothing and moves no timer. No other call changes a setting.
+- Newer news is too large just when it needs more than the room that's in force, and its refusal gives that room. Every waiting item fits in that room, and all of the above holds however often it changes.
+
 **Where the proofs stop**
 - They're checked for subjects and peers that are both Text, both Int or both u16. Those about a whole run of calls, in proved.stet, are for Text.
 - They're about calls that return. The package's own indexes and sums can't fail, apart from the count of items ever queued, which would have to reach 2^56. Stet's libraries aren't proved free of panics here.
@@ -124,7 +147,7 @@ Here the timers' peers are the members, or the given list if there are none.
 - **The defaults:** their values, and how many members they miss. test/reach.stet repeats that measure in the demo's group of 50, which loses a tenth of its packets. Other groups will differ.
 - **Order:** that `untold` lists each member once, in the order that they joined.
 - **Memory:** that an early acknowledgment is dropped once its news has arrived.
-- **Speed:** that a nearly full packet skips the items that are too large, and that queuing, hearing, acknowledging, forgetting a subject, retiring an item and finding the next timer don't visit every item. Nor does a packet to a peer that isn't a member, and a ride doesn't visit every member. tests/large.tests runs out of time if one does. test/large_backlog.stet prints the times for 100,000 items, and fails only if an item costs 100 times what it does in a small backlog.
+- **Speed:** that a nearly full packet skips the items that are too large, and that queuing, hearing, acknowledging, forgetting a subject, retiring an item and finding the next timer don't visit every item. Nor does a packet to a peer that isn't a member, or asking for the same room or a larger one, and a ride doesn't visit every member. tests/large.tests runs out of time if one does. test/large_backlog.stet prints the times for 100,000 items, and fails only if an item costs 100 times what it does in a small backlog.
 
 Random runs of calls are also compared with a plain model, in tests/model.tests.
 
