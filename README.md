@@ -102,7 +102,7 @@ With 100,000 items waiting, hearing or sending one takes about 2 µs. Packing al
 A ride's time and an item's memory grow only with the peers that it has been sent to or that are known to have it. Sending each of 10,000 items to 12 of 10,000 members takes under 0.1 s. A timer's packet and `untold` do visit every member, in up to 0.1 ms for 10,000, and `remove_member` visits every member and every item. Asking for a smaller room visits every item, in about 0.4 ms for 100,000.
 
 ## What's proved
-Here the timers' peers are the members, or the given list if there are none.
+Here the timers' peers are the members, or the list that you give `pack_overdue` if there are none. An item is overdue once its timer has run out.
 
 **News**
 - Newer news replaces older, and starts with every count at 0, a timer at `first_wait`, and all of the sends that its own allowance or the settings give it. Older or repeated news displaces nothing, and nor does news that `queue` refuses. A subject's version never goes down unless you `forget` it.
@@ -114,7 +114,7 @@ Here the timers' peers are the members, or the given list if there are none.
 **Members**
 - While there are members, an item is sent only to a member, and never while another member that may lack it has a lower count. That covers rides, a timer's own item and those that ride with it.
 - Each send to a member adds one to that count and to no other. An item keeps counts only for members that it has been sent to, and a member's counts are 0 when it joins or is forgotten.
-- From when a member is untold, no peer gets more than one send of that item ahead of it, for as long as it may lack the item and neither of them is forgotten or removed.
+- Counting from when a member is untold, any other peer gets at most one more send of the item than that member does. That lasts until the member is known to have it, or either of them is forgotten or removed.
 - Adding or removing a member never changes an item's sends left or its timer. Adding one keeps what it's known to have, and removing one forgets it as a peer. The members stay in the order that they joined, and no other call changes them.
 - `untold` gives just the members that may lack the waiting item and have a count of 0.
 
@@ -125,11 +125,11 @@ Here the timers' peers are the members, or the given list if there are none.
 - A timer's packet starts with the item whose timer ran out first, of those that some peer may lack. The rest of it is filled as `pack` would fill it.
 
 **Timers**
-- A timer runs out in the second half of its wait. The wait doubles, up to `longest_wait`, and starts again each time the item is sent. It can also do so when it has run out and `pack_overdue` has no peers. Nothing else moves a timer, apart from newer news.
+- A timer runs out in the second half of its wait. Each time the item is sent, its timer starts again with twice the wait, up to `longest_wait`. So does an overdue timer when `pack_overdue` has no peers. Nothing else moves a timer, apart from newer news. The wait doesn't stop an item from riding, even in other timers' packets, so all of its sends can go at once.
 - `next_deadline` is the earliest of all the timers, and `pack_overdue` sends nothing before it.
-- `pack` and `pack_overdue` always come to an end, and so does calling `pack_overdue` with the same time until it returns none. By then it has sent every overdue item that one of the peers may lack, and retired the other overdue ones unless there are no peers. No timer is left overdue.
+- `pack` and `pack_overdue` never loop forever. If you keep calling `pack_overdue` with the same time, it returns none in the end, and no timer is left overdue. By then each overdue item that some peer may lack has been sent to at least one of them. The other overdue items have retired, unless there are no peers.
 - With at least one peer and no more news, calling `pack_overdue` at each deadline ends with nothing waiting.
-- `new` starts its random generator from your seed, if that fits in a u64. Any other is first folded into one.
+- `new` starts its random generator from your seed. A seed that doesn't fit in a u64 is first reduced to one.
 
 **The timers' room**
 - A change is refused just when the room is negative or a waiting item needs more. A refusal leaves everything as it was, and gives the least room that would be taken.
@@ -137,8 +137,9 @@ Here the timers' peers are the members, or the given list if there are none.
 - Newer news is too large just when it needs more than the room that's in force, and its refusal gives that room. Every waiting item fits in that room, and all of the above holds however often it changes.
 
 **Where the proofs stop**
-- They're checked for subjects and peers that are both Text, both Int or both u16. Those about a whole run of calls, in proved.stet, are for Text.
+- They're checked for subjects and peers that are both Text, both Int or both u16. Those about a whole run of calls, in proved.stet, are only for Text.
 - They're about calls that return. The package's own indexes and sums can't fail, apart from the count of items ever queued, which would have to reach 2^56. Stet's libraries aren't proved free of panics here.
+- Five of those indexes and sums are proved in this project, but not in a program that imports it. So for now that program's `stet release` fails, though `stet run` and `stet build` work. REVIEWS.md has the details.
 - A deadline of `MonotonicTime.distant_future()` never counts as overdue, so an item whose waits reach that far is left waiting for a ride.
 - They don't cover the demo, your packet format, or whether a packet arrives.
 
