@@ -15,6 +15,11 @@ new_importer() {
   stet add "$package" gossip/rumors
 }
 
+# An importer's release rejects an index or a sum that's only shown to be safe by the package's
+# claims. This finds one even in a call that none of the programs below makes.
+stet check -v rumors.stet > "$projects/guards.txt" 2>&1
+if grep "left to the prover of claims" "$projects/guards.txt"; then exit 1; fi
+
 new_importer readme
 awk '/^```/ { fences++; next } fences == 1' "$package/README.md" > src/main.stet
 stet release
@@ -29,3 +34,41 @@ for file in "$package"/demo/*.stet; do
 done
 stet release
 out/main
+
+# A release only checks the calls that its program makes, for the types that it gives them.
+new_importer every_call
+cat > src/main.stet <<'END'
+import gossip/rumors { News, Rumors, Settings }
+
+data Address { host: Text, port: u16 }
+type Topic = lights | door(Int)
+
+fn make_every_call<Subject: Key + Copy + Owned, Peer: Key + Copy + Owned>(
+  subject: Subject,
+  peer: Peer,
+) {
+  var rumors = Rumors<Subject, Peer>.new(Settings { sends_per_doubling: 3 }, 1)
+  now = Clock.monotonic()
+  rumors.add_member(peer)
+  _ = rumors.hear(peer, News { subject, version: 1, payload: [] }, now)
+  _ = rumors.queue(News { subject, version: 2, payload: [] }, now)
+  rumors.set_timer_room(rumors.timer_room() / 2)
+  _ = (rumors.members(), rumors.untold(subject), rumors.waiting_count())
+  _ = (rumors.version(subject), rumors.freshness(subject, 2), rumors.next_deadline())
+  _ = rumors.pack(peer, 100, now)
+  _ = rumors.pack_overdue([peer], now + 1m)
+  Console.print("{rumors.sends_left(subject)} send left")
+  rumors.acknowledge(peer, subject, 2)
+  rumors.forget_peer(peer)
+  rumors.remove_member(peer)
+  rumors.forget(subject)
+}
+
+fn main() {
+  make_every_call(1, 2)
+  make_every_call(Topic.door(1), Address { host: "ann", port: 7 })
+  make_every_call<(Text, Int?), List<u8>>(("door", none), [1, 2])
+}
+END
+stet release
+test "$(out/main | grep -c '^1 send left$')" -eq 3
