@@ -18,6 +18,7 @@
 12. Every waiting item fits in the timers' room that's in force. A change of room is refused just when the room is negative or a waiting item, with its overhead, needs more.
 13. A refused change of room leaves everything as it was.
 14. Changing the room never sends anything or moves a timer.
+15. A program that imports the package can be released.
 
 ## Other rules
 - Suppression retires the whole item, so it takes no more rides either.

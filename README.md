@@ -139,7 +139,6 @@ Here the timers' peers are the members, or the list that you give `pack_overdue`
 **Where the proofs stop**
 - They're checked for subjects and peers that are both Text, both Int or both u16. Those about a whole run of calls, in proved.stet, are only for Text.
 - They're about calls that return. The package's own indexes and sums can't fail, apart from the count of items ever queued, which would have to reach 2^56. Stet's libraries aren't proved free of panics here.
-- Five of those indexes and sums are proved in this project, but not in a program that imports it. So for now that program's `stet release` fails, though `stet run` and `stet build` work. REVIEWS.md has the details.
 - A deadline of `MonotonicTime.distant_future()` never counts as overdue, so an item whose waits reach that far is left waiting for a ride.
 - They don't cover the demo, your packet format, or whether a packet arrives.
 

@@ -64,6 +64,14 @@ pub fn Backlog.remove(edit self, subject: Subject) -> Item<Peer>? {
   item
 }
 
+// Returns an item that the caller has proved to be waiting, so the panic can't happen. An
+// importer's release would reject a plain index, since only the claims show that it's safe.
+pub inline fn Backlog.item(self, subject: Subject) -> read Item<Peer> {
+  proved require @items.has(subject)
+
+  @items.get(subject) else panic("the item is waiting")
+}
+
 // Removes an item that the caller has proved to be waiting, so the panic can't happen.
 pub inline fn Backlog.take_out(edit self, subject: Subject) -> Item<Peer> {
   proved require @items.has(subject)
@@ -154,7 +162,7 @@ pub fn Backlog.choose(self, recipient: Peer, group: Set<Peer>, room: Int) -> Lis
         or any left in rest.entries() { left.key == item.rank() }
     }
 
-    item = @items[entry.value]
+    item = @item(entry.value)
     if item.size > room_left {
       // Skipping all that are too large keeps a nearly full packet from visiting every item.
       spec unvisited = rest.entries().size

@@ -38,6 +38,15 @@ pub fn Item.is_finished(self) -> Bool { @sends >= @allowed_sends }
 
 pub fn Item.count(self, member: Peer) -> Sends { @counts.get(member) else 0 }
 
+// The caller has proved that the sum fits, so the panic can't happen. An importer's release would
+// reject a plain sum, since only the claims show that it's safe.
+pub inline fn one_more(sends: Sends) -> Count {
+  proved require sends < Int.max_value()
+
+  if sends == Int.max_value() { panic("the item has a send left") }
+  sends + 1
+}
+
 // Says whether a member has to wait for another, that may lack the item, to catch up with its
 // count.
 pub fn Item.is_held_back(self, member: Peer, group: Set<Peer>) -> Bool {

@@ -7,7 +7,7 @@ must only panic explicitly
 import random { Rng }
 import ./ahead { Ahead }
 import ./backlog { Backlog }
-import ./item { Item }
+import ./item { Item, one_more }
 import ./timer { Timer }
 
 pub type Count = item.Count
@@ -492,7 +492,7 @@ pub fn Rumors.next_deadline(self) -> MonotonicTime? {
       and every _, item in @backlog.items { time <= item.timer.deadline }
   }
 
-  @backlog.items[try @backlog.next_turn()].timer.deadline
+  @backlog.item(try @backlog.next_turn()).timer.deadline
 }
 
 // Returns a packet for the item whose timer ran out first, and counts it as sent. Call it until it
@@ -594,7 +594,7 @@ pub fn Rumors.pack_overdue(
     }
 
     subject = try @backlog.next_turn()
-    item = @backlog.items[subject]
+    item = @backlog.item(subject)
     if not item.timer.has_run_out(now) { return none }
     prove before.item(subject) is some(first) and first.timer == item.timer
     if @rng.choice(@candidates(item, peers)) is some(recipient) {
@@ -751,8 +751,8 @@ fn Rumors.send(
   claim @overdue_count(now) <= (old self).overdue_count(now)
 
   news = News { subject, version: item.version, payload: item.payload }
-  item.sends += 1
-  if @group.has(recipient) { item.counts[recipient] = item.count(recipient) + 1 }
+  item.sends = one_more(item.sends)
+  if @group.has(recipient) { item.counts[recipient] = one_more(item.count(recipient)) }
   if not item.is_finished() { @wait_again(subject, item, now) }
   news
 }
