@@ -68,7 +68,8 @@ fn main() {
   make_every_call(1, 2)
   make_every_call(Topic.door(1), Address { host: "ann", port: 7 })
   make_every_call<(Text, Int?), List<u8>>(("door", none), [1, 2])
+  make_every_call<[u8; 4], [u8; 32]>([0; 4], [0; 32])
 }
 END
 stet release
-test "$(out/main | grep -c '^1 send left$')" -eq 3
+test "$(out/main | grep -c '^1 send left$')" -eq 4
