@@ -15,14 +15,24 @@ new_importer() {
   stet add "$package" gossip/rumors
 }
 
+# None of these programs has claims of its own, so its release should have nothing to prove.
+release() {
+  stet release > release.txt 2>&1 || { cat release.txt; exit 1; }
+  if grep "^Proved .* claim" release.txt; then exit 1; fi
+}
+
 # An importer's release rejects an index or a sum that's only shown to be safe by the package's
 # claims. This finds one even in a call that none of the programs below makes.
 stet check -v rumors.stet > "$projects/guards.txt" 2>&1
 if grep "left to the prover of claims" "$projects/guards.txt"; then exit 1; fi
 
+# It would have to prove a `proved require` again, and every claim that that rests on, for its own
+# types. The prover doesn't find those proofs for all types.
+if grep -n "^ *proved require" ./*.stet; then exit 1; fi
+
 new_importer readme
 awk '/^```/ { fences++; next } fences == 1' "$package/README.md" > src/main.stet
-stet release
+release
 out/main > printed.txt
 cat printed.txt
 test "$(wc -l < printed.txt)" -eq 4
@@ -32,7 +42,7 @@ new_importer demo
 for file in "$package"/demo/*.stet; do
   sed 's|^import rumors|import gossip/rumors|' "$file" > "src/$(basename "$file")"
 done
-stet release
+release
 out/main
 
 # A release only checks the calls that its program makes, for the types that it gives them.
@@ -71,5 +81,5 @@ fn main() {
   make_every_call<[u8; 4], [u8; 32]>([0; 4], [0; 32])
 }
 END
-stet release
+release
 test "$(out/main | grep -c '^1 send left$')" -eq 4
