@@ -2,6 +2,7 @@
 
 import sorted { SortedMap }
 import ./item { Item, Rank, Turn, first_to_fit }
+import ./unreachable { unreachable }
 
 // To change an item's rank or timer, remove it and put it back, which keeps the indexes in step.
 pub type Backlog<Subject: Key + Copy + Owned, Peer: Key + Copy + Owned> {
@@ -19,10 +20,6 @@ pub type Backlog<Subject: Key + Copy + Owned, Peer: Key + Copy + Owned> {
   claim every entry in @by_turn.entries() {
     @items.get(entry.value) is some(item) and item.turn() == entry.key
   }
-  claim every _, item in @items { item.serial >= 0 }
-  claim every one, first in @items {
-    every other, second in @items { one == other or first.serial != second.serial }
-  }
 
 pub fn Backlog.new() -> Backlog<Subject, Peer> {
   Backlog { items: Map(), by_rank: SortedMap.new(), by_turn: SortedMap.new() }
@@ -30,7 +27,6 @@ pub fn Backlog.new() -> Backlog<Subject, Peer> {
 
 // Adds an item, in place of any other about the same subject.
 pub fn Backlog.put(edit self, subject: Subject, take item: Item<Peer>) {
-  proved require item.serial >= 0 and every _, other in @items { other.serial != item.serial }
   claim identical(@items.get(subject), some(old item))
   claim every other: Subject {
     other == subject or identical(@items.get(other), (old @items).get(other))
@@ -41,8 +37,8 @@ pub fn Backlog.put(edit self, subject: Subject, take item: Item<Peer>) {
   }
 
   _ = @remove(subject)
-  _ = @by_rank.put(item.rank(), subject)
-  _ = @by_turn.put(item.turn(), subject)
+  if @by_rank.put(item.rank(), subject) is not none { unreachable("no two items share a rank") }
+  if @by_turn.put(item.turn(), subject) is not none { unreachable("no two items share a turn") }
   @items[subject] = item
 }
 
@@ -64,19 +60,14 @@ pub fn Backlog.remove(edit self, subject: Subject) -> Item<Peer>? {
   item
 }
 
-// Returns an item that the caller has proved to be waiting, so the panic can't happen. An
-// importer's release would reject a plain index, since only the claims show that it's safe.
+// Returns an item that the caller knows to be waiting.
 pub inline fn Backlog.item(self, subject: Subject) -> read Item<Peer> {
-  proved require @items.has(subject)
-
-  @items.get(subject) else panic("the item is waiting")
+  @items.get(subject) else unreachable("the item is waiting")
 }
 
-// Removes an item that the caller has proved to be waiting, so the panic can't happen.
+// Removes an item that the caller knows to be waiting.
 pub inline fn Backlog.take_out(edit self, subject: Subject) -> Item<Peer> {
-  proved require @items.has(subject)
-
-  @remove(subject) else panic("the item is waiting")
+  @remove(subject) else unreachable("the item is waiting")
 }
 
 // Returns the subject whose timer runs out first.
@@ -115,7 +106,6 @@ pub fn Backlog.forget_peer(edit self, peer: Peer) {
 // Goes through the items by rank, and chooses each that the recipient isn't known to have, that
 // isn't held back from it, and that fits in the room that's still left.
 pub fn Backlog.choose(self, recipient: Peer, group: Set<Peer>, room: Int) -> List<Subject> {
-  proved require group.is_empty() or group.has(recipient)
   claim terminates
   claim every subject in result {
     @items.get(subject) is some(item) and item.may_go_to(recipient, group)
@@ -132,6 +122,7 @@ pub fn Backlog.choose(self, recipient: Peer, group: Set<Peer>, room: Int) -> Lis
       or @size_ahead_of(item, result) + item.size > room
   }
 
+  if not group.is_empty() and not group.has(recipient) { return [] }
   if room < 0 { return [] }
 
   var chosen = List<Subject>(), room_left = room, rest = @by_rank.iter()

@@ -1,6 +1,7 @@
 // One piece of news that's waiting to be sent, and how far it has spread.
 
 import ./timer { Timer }
+import ./unreachable { unreachable }
 
 pub type Count = Int where it >= 1
 pub type Sends = Int where it >= 0
@@ -14,7 +15,7 @@ pub type Turn = (MonotonicTime, Int)
 
 pub data Item<Peer: Key + Copy + Owned> {
   // Numbers the items in the order that they came, so no two have the same rank or turn.
-  serial: Int,
+  serial: Size,
   version: u64,
   payload: List<u8>,
   // The room that it takes in a packet.
@@ -38,12 +39,13 @@ pub fn Item.is_finished(self) -> Bool { @sends >= @allowed_sends }
 
 pub fn Item.count(self, member: Peer) -> Sends { @counts.get(member) else 0 }
 
-// The caller has proved that the sum fits, so the panic can't happen. An importer's release would
-// reject a plain sum, since only the claims show that it's safe.
-pub inline fn one_more(sends: Sends) -> Count {
-  proved require sends < Int.max_value()
+pub fn Item.count_send(edit self, recipient: Peer, group: Set<Peer>) {
+  @sends = one_more(@sends)
+  if group.has(recipient) { @counts[recipient] = one_more(@count(recipient)) }
+}
 
-  if sends == Int.max_value() { panic("the item has a send left") }
+fn one_more(sends: Sends) -> Count {
+  if sends == Int.max_value() { unreachable("the item has a send left") }
   sends + 1
 }
 

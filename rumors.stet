@@ -7,8 +7,9 @@ must only panic explicitly
 import random { Rng }
 import ./ahead { Ahead }
 import ./backlog { Backlog }
-import ./item { Item, one_more }
+import ./item { Item }
 import ./timer { Timer }
+import ./unreachable { unreachable }
 
 pub type Count = item.Count
 pub type Wait = timer.Wait
@@ -76,6 +77,10 @@ pub type Rumors<Subject: Key + Copy + Owned, Peer: Key + Copy + Owned> {
   next_serial: Size = 0,
 }
   claim every subject, item in @backlog.items { @may_wait(subject, item) }
+  claim every one, first in @backlog.items {
+    every other, second in @backlog.items { one == other or first.serial != second.serial }
+  }
+  claim every pub method { unreachable never called }
   // No call takes a subject back to an older version, unless it's told to forget the subject.
   claim every pub method except [forget] {
     every subject, version in old @versions {
@@ -434,8 +439,6 @@ pub fn Rumors.pack(
   claim (old self).favors_least_repeated(result, recipient, room)
   claim @overdue_count(now) <= (old self).overdue_count(now)
 
-  if not @group.is_empty() and not @group.has(recipient) { return [] }
-
   spec before = self
   chosen = @backlog.choose(recipient, @group, room)
   var packed = List<News<Subject>>()
@@ -449,8 +452,7 @@ pub fn Rumors.pack(
     invariant @tallied(packed, recipient, before)
     invariant @overdue_count(now) <= before.overdue_count(now)
 
-    item = @backlog.take_out(subject)
-    packed.push(@send(subject, item, recipient, now))
+    packed.push(@ride(subject, recipient, now))
   }
 
   packed
@@ -636,10 +638,12 @@ fn Rumors.pack_with_lead(
   recipient: Peer,
   now: MonotonicTime,
 ) -> List<News<Subject>> {
-  proved require @item(subject) is some(item) and item.may_go_to(recipient, @group)
   claim result.first() is some(first) and first.subject == subject
   claim (old self).size_of_all(result) <= @settings.timer_room
-  claim (old self).may_send(result, recipient)
+  claim if (old @backlog).items[subject].may_go_to(recipient, @group) {
+    (old self).may_send(result, recipient)
+  }
+
   claim @counted(result, old self)
   claim @backed_off(result, old self, now)
   claim @tallied(result, recipient, old self)
@@ -650,7 +654,7 @@ fn Rumors.pack_with_lead(
 
   // The lead stays out of the backlog for now, so that it can't also ride along with itself.
   spec before = self
-  lead = @backlog.take_out(subject)
+  var lead = @backlog.take_out(subject)
   spec without_lead = self
   riders = @pack(recipient, @settings.timer_room - lead.size, now)
 
@@ -668,7 +672,12 @@ fn Rumors.pack_with_lead(
   prove @changed_only_sends(before)
   spec rode = riders
   spec before_lead = self
-  packed = [@send(subject, lead, recipient, now)] + riders
+  packed = [News { subject, version: lead.version, payload: lead.payload }] + riders
+  lead.count_send(recipient, @group)
+  if not lead.is_finished() {
+    lead.timer.back_off(@settings.longest_wait, now, edit @rng)
+    @backlog.put(subject, lead)
+  }
 
   // The proof is much quicker and steadier with these steps.
   prove packed[1..] == rode
@@ -698,7 +707,6 @@ fn Rumors.pack_with_lead(
 
 // Starts an item's timer again without sending it.
 fn Rumors.put_off(edit self, subject: Subject, now: MonotonicTime) {
-  proved require @backlog.items.has(subject)
   claim @counted([], old self) and @has_same_counts(old self) and @changed_only(subject, old self)
   claim @item(subject) is some(item)
     and item.timer.is_backed_off((old @backlog).items[subject].timer, @settings.longest_wait, now)
@@ -707,8 +715,9 @@ fn Rumors.put_off(edit self, subject: Subject, now: MonotonicTime) {
     @overdue_count(now) < (old self).overdue_count(now)
   }
 
-  item = @backlog.take_out(subject)
-  @wait_again(subject, item, now)
+  var item = @backlog.take_out(subject)
+  item.timer.back_off(@settings.longest_wait, now, edit @rng)
+  @backlog.put(subject, item)
 }
 
 // Drops an item without sending it, and keeps its version.
@@ -725,23 +734,15 @@ fn Rumors.retire(edit self, subject: Subject) {
   _ = @backlog.remove(subject)
 }
 
-// Counts one send of an item that has been taken out, and puts it back unless that was its last.
-fn Rumors.send(
-  edit self,
-  subject: Subject,
-  take item: Item<Peer>,
-  recipient: Peer,
-  now: MonotonicTime,
-) -> News<Subject> {
-  proved require @may_wait(subject, item) and @is_taken_out(subject, item)
-  claim result.subject == subject
-    and result.version == old item.version
-    and result.payload == old item.payload
-  claim @sends_left(subject) == (old item).sends_left() - 1
+// Counts a ride as one of a waiting item's sends, and retires the item if that was its last.
+fn Rumors.ride(edit self, subject: Subject, recipient: Peer, now: MonotonicTime) -> News<Subject> {
+  claim result.subject == subject and (old self).is_waiting(result)
+  claim @sends_left(subject) == (old self).sends_left(subject) - 1
   claim if @item(subject) is some(back) {
-    identical(back, Item { ..old item, sends: back.sends, counts: back.counts, timer: back.timer })
-      and back.is_tallied(old item, recipient, @group)
-      and back.timer.is_backed_off(old item.timer, @settings.longest_wait, now)
+    (old self).item(subject) is some(was)
+      and identical(back, Item { ..was, sends: back.sends, counts: back.counts, timer: back.timer })
+      and back.is_tallied(was, recipient, @group)
+      and back.timer.is_backed_off(was.timer, @settings.longest_wait, now)
   }
 
   claim @changed_only(subject, old self)
@@ -750,27 +751,14 @@ fn Rumors.send(
 
   claim @overdue_count(now) <= (old self).overdue_count(now)
 
+  var item = @backlog.take_out(subject)
   news = News { subject, version: item.version, payload: item.payload }
-  item.sends = one_more(item.sends)
-  if @group.has(recipient) { item.counts[recipient] = one_more(item.count(recipient)) }
-  if not item.is_finished() { @wait_again(subject, item, now) }
-  news
-}
-
-fn Rumors.wait_again(edit self, subject: Subject, take item: Item<Peer>, now: MonotonicTime) {
-  proved require @may_wait(subject, item) and @is_taken_out(subject, item)
-  claim @item(subject) is some(back)
-    and identical(back, Item { ..old item, timer: back.timer })
-    and back.timer.is_backed_off(old item.timer, @settings.longest_wait, now)
-    and not back.timer.has_run_out(now)
-  claim @changed_only(subject, old self)
-    and identical(@versions, old @versions)
-    and @next_serial == old @next_serial
-
-  claim @overdue_count(now) <= (old self).overdue_count(now)
+  item.count_send(recipient, @group)
+  if item.is_finished() { return news }
 
   item.timer.back_off(@settings.longest_wait, now, edit @rng)
   @backlog.put(subject, item)
+  news
 }
 
 // Drops all that's held about a subject, including any waiting item. Its version goes too, so wait
@@ -870,15 +858,10 @@ spec fn Rumors.may_wait(self, subject: Subject, item: Item<Peer>) -> Bool {
     // Its size is right, and it fits in a timer's packet.
     and item.size == item.payload.size + @settings.item_overhead
     and item.size <= @settings.timer_room
-    and 0 <= item.serial < @next_serial
+    and item.serial < @next_serial
     and @settings.first_wait <= item.timer.wait <= @settings.longest_wait
     // It keeps counts only for members.
     and every member, count in item.counts { @group.has(member) and count <= item.sends }
-}
-
-spec fn Rumors.is_taken_out(self, subject: Subject, item: Item<Peer>) -> Bool {
-  not @backlog.items.has(subject)
-    and every _, other in @backlog.items { other.serial != item.serial }
 }
 
 spec fn Rumors.size_of(self, news: News<Subject>) -> Int {
