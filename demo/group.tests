@@ -26,3 +26,15 @@ test "three members in a busy ring don't keep a rumor from the others" {
   group.run_until_quiet(:busy_ring)
   expect group.count_informed(0, "here") == member_count
 }
+
+test "a status that changes every 400 ms reaches everyone, and pings spare most timer packets" {
+  var group = Group.new(each(1..4), Clock.monotonic())
+  traffic = each(Traffic.all)
+  for version in 0..150 {
+    group.members[0].announce(u64(version), "busy", group.now)
+    for _ in 0..8 { group.step(traffic) }
+  }
+
+  expect group.count_informed(0, "busy") == member_count
+  if traffic is :pings { expect group.timer_packets < 600 }
+}
