@@ -98,6 +98,12 @@ pub type Rumors<Subject: Key + Copy + Owned, Peer: Key + Copy + Owned> {
       }
     }
   }
+  // A subject's timer can't be put off by anything but packing, however often its news changes.
+  claim every pub method except [pack, pack_overdue] {
+    every subject, item in @backlog.items {
+      if (old self).item(subject) is some(was) { item.timer.deadline <= was.timer.deadline }
+    }
+  }
   // Only an acknowledgment puts a peer ahead of us, and it stays so until we've seen its version.
   claim every pub method except [acknowledge, forget, forget_peer, remove_member] {
     @only_caught_up(old self)

@@ -550,7 +550,8 @@ fn Trial.compare(edit self, subject_count: Count) {
   for subject in waiting.map(each => each.news.subject) {
     edit entry = @model.entry(subject) else panic("it's waiting")
     time = @real.backlog.items[subject].timer.deadline
-    expect entry.wait / 2 <= time - entry.started <= entry.wait
+    expect time >= min(entry.started + entry.wait / 2, entry.latest)
+    expect time <= min(entry.started + entry.wait, entry.latest)
     expect entry.deadline is none or entry.deadline == time
     entry.deadline = time
     deadlines.push(time)

@@ -15,6 +15,8 @@ pub data Entry {
   wait: Duration,
   // Deadlines are random, so the test copies the real one here, and checks that it stays the same.
   deadline: MonotonicTime? = none,
+  // The deadline of the item that it replaced, until its own timer starts again.
+  latest: MonotonicTime = MonotonicTime.distant_future(),
 }
 
 fn Entry.count(self, member: Int) -> Int { @told.count(each => each == member) }
@@ -73,8 +75,13 @@ pub fn Model.queue(
 }
 
 fn Model.replace(edit self, news: News<Int>, now: MonotonicTime, allowed_sends: Int) {
+  var fresh = Entry { news, allowed_sends, started: now, wait: @settings.first_wait }
+  for replaced in @waiting().filter(entry => entry.news.subject == news.subject) {
+    fresh.latest = replaced.deadline else panic("it was copied")
+  }
+
   @entries.retain(entry => entry.news.subject != news.subject)
-  @entries.push(Entry { news, allowed_sends, started: now, wait: @settings.first_wait })
+  @entries.push(fresh)
 }
 
 pub fn Model.drop_item(edit self, subject: Int) {
@@ -157,6 +164,7 @@ pub fn Model.back_off(edit self, subject: Int, now: MonotonicTime) {
   entry.wait = min(entry.wait + entry.wait, @settings.longest_wait)
   entry.started = now
   entry.deadline = none
+  entry.latest = MonotonicTime.distant_future()
 }
 
 // A timer's packet has a lead item, which goes in before the others.
