@@ -19,6 +19,7 @@
 13. A refused change of room leaves everything as it was.
 14. Changing the room never sends anything or moves a timer.
 15. A program that imports the package can be released.
+16. Newer news that takes a waiting item's place never has a later deadline than that item had.
 
 ## Other rules
 - Suppression retires the whole item, so it takes no more rides either.

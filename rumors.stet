@@ -162,7 +162,8 @@ pub fn Rumors.freshness(self, subject: Subject, version: u64) -> Freshness {
 }
 
 // Queues news of your own. If it's newer, it replaces whatever was waiting about its subject, and
-// starts afresh. Otherwise nothing changes. allowed_sends overrides the settings for this item.
+// starts afresh, but with no later a deadline. Otherwise nothing changes. allowed_sends overrides
+// the settings for this item.
 pub fn Rumors.queue(
   edit self,
   take news: News<Subject>,
@@ -198,7 +199,7 @@ pub fn Rumors.queue(
     }
   }
 
-  claim if succeeds and is_newer { @is_fresh(given.subject, now) }
+  claim if succeeds and is_newer { @is_fresh(given.subject, old self, now) }
 
   claim @changed_only(given.subject, old self)
 
@@ -211,7 +212,7 @@ pub fn Rumors.queue(
   allowance = allowed_sends else @usual_sends()
   News { subject, version, payload } = take news
   @versions[subject] = version
-  @backlog.put(subject, Item {
+  var item = Item {
     serial: @next_serial,
     version,
     payload,
@@ -219,8 +220,10 @@ pub fn Rumors.queue(
     allowed_sends: allowance,
     timer: Timer.start(@settings.first_wait, now, edit @rng),
     holders: @ahead.catch_up(subject, version),
-  })
+  }
 
+  if @backlog.remove(subject) is some(replaced) { item.timer.hurry(replaced.timer.deadline) }
+  @backlog.put(subject, item)
   @next_serial += 1
   :newer
 }
@@ -280,7 +283,7 @@ pub fn Rumors.hear(
   }
 
   claim if succeeds and result == :newer and @settings.quiet_after > 1 {
-    @is_fresh(given.subject, now)
+    @is_fresh(given.subject, old self, now)
   }
 
   // A repeat suppresses an item just when it's from the last peer needed, and costs it no send.
@@ -886,13 +889,23 @@ spec fn Rumors.is_waiting(self, news: News<Subject>) -> Bool {
     and item.payload == news.payload
 }
 
-// The item hasn't been sent, its first wait begins now, and it's the youngest that's waiting.
-spec fn Rumors.is_fresh(self, subject: Subject, now: MonotonicTime) -> Bool {
+// The item hasn't been sent, its first wait begins now, and it's the youngest that's waiting. It
+// has the deadline of any item that it replaced, if that comes before its own.
+spec fn Rumors.is_fresh(
+  self,
+  subject: Subject,
+  before: Rumors<Subject, Peer>,
+  now: MonotonicTime,
+) -> Bool {
   @item(subject) is some(item)
     and item.sends == 0
     and item.counts.is_empty()
     and item.timer.wait == @settings.first_wait
-    and item.timer.runs_from(now)
+    and (if before.item(subject) is some(was) {
+      item.timer.runs_from_until(now, was.timer.deadline)
+    } else {
+      item.timer.runs_from(now)
+    })
     and every _, other in @backlog.items { other.serial <= item.serial }
 }
 

@@ -239,6 +239,7 @@ test "each timer that a member starts gets a new random deadline" {
     deadlines.add(deadline(rumors))
     _ = rumors.pack("ann", 100, start)
     deadlines.add(deadline(rumors))
+    rumors.forget("a")
   }
 
   expect deadlines.size == 40

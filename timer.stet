@@ -24,6 +24,9 @@ pub fn Timer.back_off(edit self, longest_wait: Wait, now: MonotonicTime, edit rn
   self = Timer.start(min(@wait * 2, longest_wait), now, edit rng)
 }
 
+// Makes it run out by this time, even one that's past. The wait stays as it is.
+pub fn Timer.hurry(edit self, latest: MonotonicTime) { @deadline = min(@deadline, latest) }
+
 // Times stop at the distant future, so a timer that ran out there would do so again without end.
 pub fn Timer.has_run_out(self, now: MonotonicTime) -> Bool {
   claim result == (@deadline <= now and @deadline != MonotonicTime.distant_future())
@@ -34,6 +37,11 @@ pub fn Timer.has_run_out(self, now: MonotonicTime) -> Bool {
 // It runs out in the second half of a wait that begins now.
 pub spec fn Timer.runs_from(self, now: MonotonicTime) -> Bool {
   now + @wait / 2 <= @deadline <= now + @wait
+}
+
+// The same, unless the latest time comes first.
+pub spec fn Timer.runs_from_until(self, now: MonotonicTime, latest: MonotonicTime) -> Bool {
+  min(now + @wait / 2, latest) <= @deadline <= min(now + @wait, latest)
 }
 
 // It has started again from now, with twice the wait that it had, up to the longest.

@@ -64,6 +64,21 @@ test "a forgotten item passes on no deadline" {
   expect 5.5s <= deadline(rumors) <= 6s
 }
 
+test "the deadline is exactly the earlier of the two" (seed: Int, gap: u8, has_ridden: Bool) {
+  var rumors = with_members(["ann"], seed)
+  _ = rumors.queue(door(1), start)
+  if has_ridden { _ = rumors.pack("ann", 100, start) }
+  first = deadline(rumors)
+
+  // The copy draws the same random deadline, with no item to replace.
+  var afresh = copy rumors
+  afresh.forget("door")
+  now = start + Int(gap) * 5ms
+  _ = afresh.queue(door(2), now)
+  _ = rumors.queue(door(2), now)
+  expect deadline(rumors) == min(first, deadline(afresh))
+}
+
 test "a subject that changes every 400 ms keeps being sent, whether it's queued or heard" {
   is_heard = each(false, true)
   var rumors = with_members(["ann"], each(0..3)), due = start + 1s
