@@ -99,3 +99,61 @@ test "a subject that changes every 400 ms keeps being sent, whether it's queued 
 
   expect due >= start + 1h
 }
+
+// Door 1 has ridden to Ann, and door 2 has replaced it at 1 s.
+fn with_ann_as_regular(members: [Text], seed: Int) -> Rumors<Text, Text> {
+  var rumors = with_members(members, seed)
+  _ = rumors.queue(door(1), start)
+  expect rumors.pack("ann", 100, start) == [door(1)]
+  _ = rumors.queue(door(2), start + 1s)
+  rumors
+}
+
+test "a ride to a regular leaves the timer alone, and a ride to another member doesn't" {
+  var rumors = with_ann_as_regular(["ann", "bob", "cy"], each(0..20))
+  first = deadline(rumors)
+  expect 1s <= first <= 2s and rumors.untold("door") == ["ann", "bob", "cy"]
+
+  expect rumors.pack("ann", 100, start + 1s) == [door(2)]
+  expect rumors.sends_left("door") == 11 and deadline(rumors) == first
+  expect rumors.pack("ann", 100, start + 1s) == []
+
+  expect rumors.pack("bob", 100, start + 1s) == [door(2)]
+  expect rumors.sends_left("door") == 10 and 2s <= deadline(rumors) <= 3s
+}
+
+test "a ride to a regular backs the timer off if it leaves nobody untold" {
+  var rumors = with_ann_as_regular(["ann"], each(0..20))
+  if each(false, true) {
+    rumors.add_member("bob")
+    rumors.acknowledge("bob", "door", 2)
+  }
+
+  expect rumors.pack("ann", 100, start + 1s) == [door(2)]
+  expect rumors.sends_left("door") == 11 and 2s <= deadline(rumors) <= 3s
+}
+
+test "a peer that's forgotten or removed stops being a regular" {
+  var rumors = with_ann_as_regular(["ann", "bob", "cy"], each(0..20))
+  if each(false, true) {
+    rumors.remove_member("ann")
+    rumors.add_member("ann")
+  } else {
+    rumors.forget_peer("ann")
+  }
+
+  expect rumors.pack("ann", 100, start + 1s) == [door(2)]
+  expect rumors.sends_left("door") == 11 and 2s <= deadline(rumors) <= 3s
+}
+
+test "a subject that changes each second reaches the members that get no rides" {
+  var rumors = with_members(["ann", "bob", "cy"], each(0..3)), told = List<Text>()
+  for version in 0..3600 {
+    now = start + version * 1s
+    _ = rumors.queue(door(version), now)
+    expect rumors.pack("ann", 100, now) == [door(version)]
+    for (_, packet) in follow_deadlines(edit rumors, now + 1s) { told.push(packet.recipient) }
+  }
+
+  for member in ["bob", "cy"] { expect told.count(each => each == member) >= 1500 }
+}
