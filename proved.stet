@@ -239,6 +239,33 @@ pub fn lead_of_busy_peer(
   to_busy - to_quiet
 }
 
+// Makes the calls for as long as some member is untold about a subject, whose news may keep
+// changing. The only packets are rides to one busy member, which is never forgotten or removed.
+pub fn ride_to_busy_member(
+  edit rumors: Rumors<Text, Text>,
+  subject: Text,
+  busy: Text,
+  calls: [(MonotonicTime, Call)],
+) {
+  // Once it has been sent one version, it can't put off the timer that the others are waiting for.
+  claim if (old rumors).count(busy, subject) > 0 and not rumors.untold(subject).is_empty() {
+    rumors.deadline(subject) <= (old rumors).deadline(subject)
+  }
+
+  for (now, call) in calls {
+    if rumors.untold(subject).is_empty() { return }
+
+    is_made = match call {
+      :pack(peer, _) => peer == busy
+      :pack_overdue(_) => false
+      :forget_peer(peer) | :remove_member(peer) => peer != busy
+      else => true
+    }
+
+    if is_made { _ = make_call(edit rumors, call, now) }
+  }
+}
+
 // Returns the news that the call sent, or called newer.
 fn make_call(edit rumors: Rumors<Text, Text>, call: Call, now: MonotonicTime) -> List<News<Text>> {
   match call {

@@ -821,6 +821,10 @@ internal spec fn Rumors.count(self, member: Peer, subject: Subject) -> Int {
   @item(subject)?.count(member) else 0
 }
 
+internal spec fn Rumors.deadline(self, subject: Subject) -> MonotonicTime {
+  @item(subject)?.timer.deadline else MonotonicTime.distant_future()
+}
+
 internal spec fn Rumors.waiting_subjects(self) -> [Subject] { @backlog.items.keys() }
 
 internal spec fn Rumors.overdue_count(self, now: MonotonicTime) -> Int {

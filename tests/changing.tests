@@ -1,5 +1,6 @@
 // Tries a subject that keeps changing, as a user would.
 
+import random
 import rumors { News, Packet, Rumors, Settings }
 
 const start = MonotonicTime.distant_past()
@@ -156,4 +157,32 @@ test "a subject that changes each second reaches the members that get no rides" 
   }
 
   for member in ["bob", "cy"] { expect told.count(each => each == member) >= 1500 }
+}
+
+test "however often a subject changes, rides to busy members don't keep it from the rest" (
+  seed: u32,
+) {
+  var rng = random.new(seed)
+  members = List.filled_by(rng.between(2, 5), n => "{n}")
+  busy = members[..rng.below(members.size)]
+  period = rng.between(100, 2000) * 1ms
+  var rumors = with_members(members, seed), told = Set<Text>()
+
+  // In this time the timers draw a recipient so often that chance can't explain a miss.
+  for version in 0..5m.ms() / period.ms() {
+    now = start + version * period
+    _ = if rng.chance(0.5) {
+      rumors.hear("outsider", door(version), now)
+    } else {
+      rumors.queue(door(version), now)
+    }
+
+    for member in busy {
+      if rumors.pack(member, 100, now) == [door(version)] { told.add(member) }
+    }
+
+    for (_, packet) in follow_deadlines(edit rumors, now + period) { told.add(packet.recipient) }
+  }
+
+  expect told == Set.of(members)
 }

@@ -9,6 +9,7 @@ pub data Entry {
   sends: Int = 0,
   // The recipient of each send, unless it has joined or been forgotten since.
   told: List<Int> = [],
+  regulars: List<Int> = [],
   speakers: List<Int> = [],
   is_dropped: Bool = false,
   started: MonotonicTime,
@@ -78,6 +79,7 @@ fn Model.replace(edit self, news: News<Int>, now: MonotonicTime, allowed_sends: 
   var fresh = Entry { news, allowed_sends, started: now, wait: @settings.first_wait }
   for replaced in @waiting().filter(entry => entry.news.subject == news.subject) {
     fresh.latest = replaced.deadline else panic("it was copied")
+    fresh.regulars = replaced.regulars + @members.filter(member => replaced.count(member) > 0)
   }
 
   @entries.retain(entry => entry.news.subject != news.subject)
@@ -117,6 +119,7 @@ pub fn Model.forget(edit self, subject: Int) {
 
 pub fn Model.forget_peer(edit self, peer: Int) {
   @reports.retain(report => report.peer != peer)
+  for edit entry in @entries { entry.regulars.retain(each => each != peer) }
   @reset_counts(peer)
 }
 
@@ -186,12 +189,12 @@ pub fn Model.pack(
   }
 
   for news in packet {
-    if edit @entry(news.subject) is some(entry) {
-      entry.sends += 1
-      entry.told.push(recipient)
-    }
-
-    @back_off(news.subject, now)
+    edit entry = @entry(news.subject) else panic("no such subject")
+    entry.sends += 1
+    entry.told.push(recipient)
+    if news.subject == lead { entry.regulars = [] }
+    is_regular = entry.regulars.has(recipient)
+    if not is_regular or @untold(news.subject).is_empty() { @back_off(news.subject, now) }
   }
 
   packet
