@@ -20,6 +20,7 @@
 14. Changing the room never sends anything or moves a timer.
 15. A program that imports the package can be released.
 16. Newer news that takes a waiting item's place never has a later deadline than that item had.
+17. A ride to a regular that leaves some member untold never moves the item's timer.
 
 ## Other rules
 - Suppression retires the whole item, so it takes no more rides either.
@@ -44,5 +45,5 @@
 - A timer's recipient is drawn evenly from the members that may lack its item and have the lowest count.
 - A member is untold about a subject if it may lack the waiting item and its count is 0.
 - With `sends_per_doubling` on and at least one member, newer news is allowed that many sends for each binary digit in the number of members. That's fixed when the news arrives, and an allowance given for the item wins.
-- Neither a ride's time nor an item's memory grows with the members that the item has had nothing to do with. Drawing a timer's recipient, listing the untold and removing a member may each visit every member.
+- Neither a ride's time nor an item's memory grows with the members that the item has had nothing to do with. Its regulars take memory, but neither a ride nor newer news visits them. Drawing a timer's recipient, listing the untold and removing a member may each visit every member.
 - An item that every member has still stands in the way of a smaller room, since a member may join or be forgotten before it retires.

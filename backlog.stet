@@ -100,6 +100,7 @@ pub fn Backlog.forget_peer(edit self, peer: Peer) {
   for _, edit item in @items {
     item.holders.swap_remove(peer)
     item.counts.swap_remove(peer)
+    item.regulars.swap_remove(peer)
   }
 }
 

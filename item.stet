@@ -26,6 +26,9 @@ pub data Item<Peer: Key + Copy + Owned> {
   // How often it has been sent to each member. Those with a count of 0 are left out, since a large
   // group has far more of them than of the others.
   counts: Map<Peer, Count> = Map(),
+  // The members that were sent the items which this one replaced. If rides to them put its timer
+  // off, news that keeps changing would never reach the others.
+  regulars: Set<Peer> = Set(),
   // The peers that are known to have it.
   holders: Set<Peer> = Set(),
   // The peers that have been heard saying it. One that restarts is no longer a holder, but stays
@@ -39,6 +42,17 @@ pub fn Item.is_finished(self) -> Bool { @sends >= @allowed_sends }
 
 pub fn Item.count(self, member: Peer) -> Sends { @counts.get(member) else 0 }
 
+pub fn Item.is_untold(self, member: Peer) -> Bool {
+  not @holders.has(member) and @count(member) == 0
+}
+
+// Takes the place of an item that was waiting with older news.
+pub fn Item.take_over(edit self, take replaced: Item<Peer>) {
+  @timer.hurry(replaced.timer.deadline)
+  @regulars = take replaced.regulars
+  for member, _ in replaced.counts { @regulars.add(member) }
+}
+
 pub fn Item.count_send(edit self, recipient: Peer, group: Set<Peer>) {
   @sends = one_more(@sends)
   if group.has(recipient) { @counts[recipient] = one_more(@count(recipient)) }
@@ -47,6 +61,12 @@ pub fn Item.count_send(edit self, recipient: Peer, group: Set<Peer>) {
 fn one_more(sends: Sends) -> Count {
   if sends == Int.max_value() { unreachable("the item has a send left") }
   sends + 1
+}
+
+// Says whether the ride that has just been counted leaves the timer alone.
+pub fn Item.keeps_timer(self, recipient: Peer, group: Set<Peer>) -> Bool {
+  // The search ends at the first untold member, so its time doesn't grow with the group.
+  @regulars.has(recipient) and group.any(member => @is_untold(member))
 }
 
 // Says whether a member has to wait for another, that may lack the item, to catch up with its

@@ -222,7 +222,7 @@ pub fn Rumors.queue(
     holders: @ahead.catch_up(subject, version),
   }
 
-  if @backlog.remove(subject) is some(replaced) { item.timer.hurry(replaced.timer.deadline) }
+  if @backlog.remove(subject) is some(replaced) { item.take_over(replaced) }
   @backlog.put(subject, item)
   @next_serial += 1
   :newer
@@ -425,7 +425,7 @@ pub fn Rumors.untold(self, subject: Subject) -> List<Peer> {
   }
 
   item = @backlog.items.get(subject) else return []
-  @members().filter(member => not item.holders.has(member) and item.count(member) == 0)
+  @members().filter(member => item.is_untold(member))
 }
 
 // Returns the news to attach to a packet that has this many bytes to spare, and counts it as sent.
@@ -684,6 +684,7 @@ fn Rumors.pack_with_lead(
   packed = [News { subject, version: lead.version, payload: lead.payload }] + riders
   lead.count_send(recipient, @group)
   if not lead.is_finished() {
+    lead.regulars = Set()
     lead.timer.back_off(@settings.longest_wait, now, edit @rng)
     @backlog.put(subject, lead)
   }
@@ -765,7 +766,10 @@ fn Rumors.ride(edit self, subject: Subject, recipient: Peer, now: MonotonicTime)
   item.count_send(recipient, @group)
   if item.is_finished() { return news }
 
-  item.timer.back_off(@settings.longest_wait, now, edit @rng)
+  if not item.keeps_timer(recipient, @group) {
+    item.timer.back_off(@settings.longest_wait, now, edit @rng)
+  }
+
   @backlog.put(subject, item)
   news
 }

@@ -550,7 +550,10 @@ fn Trial.compare(edit self, subject_count: Count) {
   var deadlines = List<MonotonicTime>()
   for subject in waiting.map(each => each.news.subject) {
     edit entry = @model.entry(subject) else panic("it's waiting")
-    time = @real.backlog.items[subject].timer.deadline
+    item = @real.backlog.items[subject]
+    expect item.regulars == Set.of(entry.regulars) and item.timer.wait == entry.wait
+
+    time = item.timer.deadline
     expect time >= min(entry.started + entry.wait / 2, entry.latest)
     expect time <= min(entry.started + entry.wait, entry.latest)
     expect entry.deadline is none or entry.deadline == time

@@ -147,6 +147,43 @@ test "a peer that's forgotten or removed stops being a regular" {
   expect rumors.sends_left("door") == 11 and 2s <= deadline(rumors) <= 3s
 }
 
+test "a member stays a regular through versions that it isn't sent" {
+  var rumors = with_ann_as_regular(["ann", "bob"], each(0..20))
+  _ = rumors.hear("dee", door(3), start + 1s)
+  first = deadline(rumors)
+  expect rumors.pack("ann", 100, start + 1s) == [door(3)] and deadline(rumors) == first
+}
+
+test "an item loses its regulars when its own timer sends it" {
+  var rumors = with_ann_as_regular(["ann", "bob", "cy"], each(0..20))
+  expect rumors.pack("ann", 100, start + 1s) == [door(2)]
+  told = rumors.pack_overdue(now: start + 2s)?.recipient else panic("its timer has run out")
+
+  // The ride didn't double the wait.
+  expect told != "ann" and 3s <= deadline(rumors) <= 4s
+
+  // Both are regulars of door 3, and its timer goes to at most one of them.
+  rumors.add_member("dee")
+  _ = rumors.queue(door(3), start + 2s)
+  told_next = rumors.pack_overdue(now: start + 3s)?.recipient else panic("its timer has run out")
+  expect rumors.pack(if told_next == "ann" { told } else { "ann" }, 100, start + 3s) == [door(3)]
+  expect 5s <= deadline(rumors) <= 7s
+}
+
+test "an overdue item that rides to a regular in another's timer packet still gets its own" {
+  var rumors = with_ann_as_regular(["ann", "bob"], each(0..20))
+  first = deadline(rumors)
+  lamp = News<Text> { ..door(7), subject: "lamp" }
+  _ = rumors.hear("bob", lamp, start)
+
+  now = start + 2s
+  expect rumors.pack_overdue(now: now)
+    == Packet<Text, Text> { recipient: "ann", news: [lamp, door(2)] }
+  expect deadline(rumors) == first
+  expect rumors.pack_overdue(now: now) == Packet<Text, Text> { recipient: "bob", news: [door(2)] }
+  expect rumors.pack_overdue(now: now) is none
+}
+
 test "a subject that changes each second reaches the members that get no rides" {
   var rumors = with_members(["ann", "bob", "cy"], each(0..3)), told = List<Text>()
   for version in 0..3600 {

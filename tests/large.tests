@@ -86,6 +86,17 @@ test "neither queuing nor a ride visits the members that its item has had nothin
   }
 }
 
+test "neither newer news nor a ride to a regular visits the other regulars" {
+  var rumors = Rumors<Int, Int>.new(Settings {}, 1)
+  for member in 0..item_count { rumors.add_member(member) }
+
+  // The second time round, every member is a regular.
+  for version in 0..2 * item_count {
+    _ = rumors.queue(News { ..news(0, 10), version: u64(version) }, start)
+    expect rumors.pack(version % item_count, 100, start).size == 1
+  }
+}
+
 test "each of 10,000 items goes to 12 different members of 10,000" {
   count = 10_000
   var rumors = Rumors<Int, Int>.new(Settings {}, 1), told = List.filled(count, List<Int>())
