@@ -33,7 +33,8 @@ pub fn Backlog.put(edit self, subject: Subject, take item: Item<Peer>) {
   }
 
   claim every now: MonotonicTime {
-    (old item).timer.has_run_out(now) or @overdue_count(now) <= (old self).overdue_count(now)
+    @overdue_count(now)
+      <= (old self).overdue_count(now) + (if (old item).timer.has_run_out(now) { 1 } else { 0 })
   }
 
   _ = @remove(subject)

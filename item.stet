@@ -48,12 +48,25 @@ pub fn Item.is_untold(self, member: Peer) -> Bool {
 
 // Takes the place of an item that was waiting with older news.
 pub fn Item.take_over(edit self, take replaced: Item<Peer>) {
+  spec was = old replaced
+
+  claim identical(self, Item { ..old self, timer: @timer, regulars: @regulars })
+  claim @timer.wait == old @timer.wait
+  claim @timer.deadline == min(old @timer.deadline, was.timer.deadline)
+  claim every peer: Peer {
+    @regulars.has(peer) == (was.regulars.has(peer) or was.counts.has(peer))
+  }
+
   @timer.hurry(replaced.timer.deadline)
   @regulars = take replaced.regulars
   for member, _ in replaced.counts { @regulars.add(member) }
 }
 
 pub fn Item.count_send(edit self, recipient: Peer, group: Set<Peer>) {
+  claim identical(self, Item { ..old self, sends: @sends, counts: @counts })
+  claim @sends == old @sends + 1 and @is_tallied(old self, recipient, group)
+  claim if (old self).tracks_only(group) { @tracks_only(group) }
+
   @sends = one_more(@sends)
   if group.has(recipient) { @counts[recipient] = one_more(@count(recipient)) }
 }
@@ -111,6 +124,19 @@ pub spec fn Item.may_go_to(self, recipient: Peer, group: Set<Peer>) -> Bool {
 pub spec fn Item.is_tallied(self, was: Item<Peer>, recipient: Peer, group: Set<Peer>) -> Bool {
   every peer: Peer {
     @count(peer) == was.count(peer) + (if peer == recipient and group.has(peer) { 1 } else { 0 })
+  }
+}
+
+// Only members are regulars or have counts, and no count is over the item's sends.
+pub spec fn Item.tracks_only(self, group: Set<Peer>) -> Bool {
+  (every member in @regulars { group.has(member) })
+    and every member, count in @counts { group.has(member) and count <= @sends }
+}
+
+// The recipient is a regular, and some other member is untold.
+pub spec fn Item.is_ride_to_regular(self, recipient: Peer, group: Set<Peer>) -> Bool {
+  @regulars.has(recipient) and any other in group {
+    other != recipient and not @holders.has(other) and @count(other) == 0
   }
 }
 

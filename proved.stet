@@ -247,22 +247,31 @@ pub fn ride_to_busy_member(
   busy: Text,
   calls: [(MonotonicTime, Call)],
 ) {
+  spec was_told = (old rumors).count(busy, subject) > 0
+  spec due = (old rumors).deadline(subject)
+
   // Once it has been sent one version, it can't put off the timer that the others are waiting for.
-  claim if (old rumors).count(busy, subject) > 0 and not rumors.untold(subject).is_empty() {
-    rumors.deadline(subject) <= (old rumors).deadline(subject)
-  }
+  claim if was_told and not rumors.untold(subject).is_empty() { rumors.deadline(subject) <= due }
 
   for (now, call) in calls {
+    invariant if was_told { rumors.will_be_regular(busy, subject) }
+    invariant if was_told and rumors.has_untold(subject) { rumors.deadline(subject) <= due }
+
     if rumors.untold(subject).is_empty() { return }
+    prove rumors.has_untold(subject)
 
-    is_made = match call {
-      :pack(peer, _) => peer == busy
-      :pack_overdue(_) => false
-      :forget_peer(peer) | :remove_member(peer) => peer != busy
-      else => true
+    match call {
+      :queue(news) => _ = rumors.queue(news, now) catch _ { continue }
+      :hear(peer, news) => _ = rumors.hear(peer, news, now) catch _ { continue }
+      :acknowledge(peer, about, version) => rumors.acknowledge(peer, about, version)
+      :pack(_, room) => _ = rumors.pack(busy, room, now)
+      :pack_overdue(_) => {}
+      :forget_peer(peer) => if peer != busy { rumors.forget_peer(peer) }
+      :forget(other) => rumors.forget(other)
+      :add_member(peer) => rumors.add_member(peer)
+      :remove_member(peer) => if peer != busy { rumors.remove_member(peer) }
+      :set_timer_room(room) => rumors.set_timer_room(room) catch _ {}
     }
-
-    if is_made { _ = make_call(edit rumors, call, now) }
   }
 }
 

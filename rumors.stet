@@ -76,10 +76,15 @@ pub type Rumors<Subject: Key + Copy + Owned, Peer: Key + Copy + Owned> {
   rng: Rng,
   next_serial: Size = 0,
 }
-  claim every subject, item in @backlog.items { @may_wait(subject, item) }
+  // Only the newest version of a subject is ever waiting.
+  claim every subject, item in @backlog.items { @versions.get(subject) == item.version }
+  claim every _, item in @backlog.items { may_wait(item, @settings) }
+  claim every _, item in @backlog.items { item.tracks_only(@group) }
+  claim every _, item in @backlog.items { item.serial < @next_serial }
   claim every one, first in @backlog.items {
     every other, second in @backlog.items { one == other or first.serial != second.serial }
   }
+  // This leaves out the methods that only read, so next_deadline says it for itself.
   claim every pub method { unreachable never called }
   // No call takes a subject back to an older version, unless it's told to forget the subject.
   claim every pub method except [forget] {
@@ -223,8 +228,10 @@ pub fn Rumors.queue(
   }
 
   if @backlog.remove(subject) is some(replaced) { item.take_over(replaced) }
-  @backlog.put(subject, item)
   @next_serial += 1
+  prove every other, each in @backlog.items { @versions.get(other) == each.version }
+  prove may_wait(item, @settings) and item.tracks_only(@group)
+  @backlog.put(subject, item)
   :newer
 }
 
@@ -337,6 +344,21 @@ pub fn Rumors.hear(
 }
 
 fn Rumors.count_speaker(edit self, peer: Peer, subject: Subject) {
+  claim unreachable never called
+  claim @changed_only(subject, old self) and identical(@versions, old @versions)
+  claim (@item(subject) is not none)
+    == ((old self).item(subject) is some(was)
+      and (was.speakers.has(peer) or was.speakers.size + 1 < @settings.quiet_after))
+  claim if @item(subject) is some(back) {
+    (old self).item(subject) is some(was)
+      and identical(back, Item { ..was, holders: back.holders, speakers: back.speakers })
+      and back.speakers.size == was.speakers.size + (if was.speakers.has(peer) { 0 } else { 1 })
+      and every other: Peer {
+        back.speakers.has(other) == (other == peer or was.speakers.has(other))
+          and back.holders.has(other) == (other == peer or was.holders.has(other))
+      }
+  }
+
   var item = @backlog.remove(subject) else return
   item.holders.add(peer)
   item.speakers.add(peer)
@@ -351,6 +373,7 @@ pub fn Rumors.acknowledge(edit self, peer: Peer, subject: Subject, version: u64)
     (old self).item(subject) is some(was)
       and item.holders.has(peer) == (was.holders.has(peer) or version >= item.version)
       and identical(item.counts, was.counts)
+      and identical(item.regulars, was.regulars)
   }
 
   claim @changed_only_peer(peer, old self) and @changed_only(subject, old self)
@@ -431,7 +454,8 @@ pub fn Rumors.untold(self, subject: Subject) -> List<Peer> {
 // Returns the news to attach to a packet that has this many bytes to spare, and counts it as sent.
 // The least repeated items go first. One that doesn't fit, or that the recipient is known to have,
 // is passed over for others. So is one that another member may lack and has been sent less often.
-// While there are members, a packet to anyone else is empty.
+// While there are members, a packet to anyone else is empty. A ride backs its item's timer off,
+// unless it's to one of the item's regulars and leaves some member untold.
 pub fn Rumors.pack(
   edit self,
   recipient: Peer,
@@ -442,7 +466,7 @@ pub fn Rumors.pack(
   claim (old self).size_of_all(result) <= max(room, 0)
   claim (old self).may_send(result, recipient)
   claim @counted(result, old self)
-  claim @backed_off(result, old self, now)
+  claim @timed_rides(result, recipient, old self, now)
   claim @tallied(result, recipient, old self)
   claim (old self).is_in_order(result)
   claim (old self).favors_least_repeated(result, recipient, room)
@@ -457,11 +481,21 @@ pub fn Rumors.pack(
     invariant every i in at..chosen.size { identical(@item(chosen[i]), before.item(chosen[i])) }
     invariant before.may_send(packed, recipient)
     invariant @counted(packed, before)
-    invariant @backed_off(packed, before, now)
+    invariant @timed_rides(packed, recipient, before, now)
     invariant @tallied(packed, recipient, before)
     invariant @overdue_count(now) <= before.overdue_count(now)
 
-    packed.push(@ride(subject, recipient, now))
+    spec earlier = self
+    rider = @send(subject, recipient, :ride, now)
+    prove every other, item in @backlog.items {
+      other == subject or (earlier.item(other) is some(same) and identical(item, same))
+    }
+
+    prove if @item(subject) is some(item) {
+      before.item(subject) is some(was) and @has_ridden(item, was, recipient, now)
+    }
+
+    packed.push(rider)
   }
 
   packed
@@ -497,6 +531,7 @@ pub fn Rumors.set_timer_room(edit self, room: Int) fails RoomTooSmall {
 // Returns when to call pack_overdue next, or none if nothing is waiting. Ask again after any
 // change.
 pub fn Rumors.next_deadline(self) -> MonotonicTime? {
+  claim unreachable never called
   claim (result is none) == (@waiting_count() == 0)
   claim if result is some(time) {
     (any _, item in @backlog.items { item.timer.deadline == time })
@@ -536,13 +571,19 @@ pub fn Rumors.pack_overdue(
     @has_same_counts(old self)
   }
 
-  // What it sends backs off. So does an overdue item if there are no peers, and no other.
+  // The item whose timer it was backs off and loses its regulars, and the rest of the packet rides.
+  // Any other item backs off only if it's overdue and there are no peers.
   claim every subject, item in @backlog.items {
     (old self).item(subject) is some(was)
       and if result is some(packet) and packet.news.any(news => news.subject == subject) {
-        item.timer.is_backed_off(was.timer, @settings.longest_wait, now)
+        if subject == packet.news[0].subject {
+          @has_led(item, was, now)
+        } else {
+          @has_ridden(item, was, packet.recipient, now)
+        }
       } else {
-        item.timer == was.timer or @was_put_off(item, was, peers, now)
+        identical(item.regulars, was.regulars)
+          and (item.timer == was.timer or @was_put_off(item, was, peers, now))
       }
   }
 
@@ -594,7 +635,8 @@ pub fn Rumors.pack_overdue(
     invariant @overdue_count(now) <= before.overdue_count(now)
     invariant every subject, item in @backlog.items {
       if before.item(subject) is some(was) {
-        item.timer == was.timer or before.was_put_off(item, was, peers, now)
+        identical(item.regulars, was.regulars)
+          and (item.timer == was.timer or before.was_put_off(item, was, peers, now))
       }
     }
 
@@ -647,6 +689,7 @@ fn Rumors.pack_with_lead(
   recipient: Peer,
   now: MonotonicTime,
 ) -> List<News<Subject>> {
+  claim if (old @backlog).items.has(subject) { unreachable never called }
   claim result.first() is some(first) and first.subject == subject
   claim (old self).size_of_all(result) <= @settings.timer_room
   claim if (old @backlog).items[subject].may_go_to(recipient, @group) {
@@ -654,40 +697,28 @@ fn Rumors.pack_with_lead(
   }
 
   claim @counted(result, old self)
-  claim @backed_off(result, old self, now)
+  claim every other, item in @backlog.items {
+    (old self).item(other) is some(was)
+      and if other == subject {
+        @has_led(item, was, now)
+      } else if result.any(news => news.subject == other) {
+        @has_ridden(item, was, recipient, now)
+      } else {
+        item.timer == was.timer and identical(item.regulars, was.regulars)
+      }
+  }
+
   claim @tallied(result, recipient, old self)
   claim (old self).fills_behind_lead(result, recipient)
   claim if (old @backlog).items[subject].timer.has_run_out(now) {
     @overdue_count(now) < (old self).overdue_count(now)
   }
 
-  // The lead stays out of the backlog for now, so that it can't also ride along with itself.
   spec before = self
-  var lead = @backlog.take_out(subject)
-  spec without_lead = self
-  riders = @pack(recipient, @settings.timer_room - lead.size, now)
-
-  // What pack claims of the riders also holds of the backlog that had the lead in it.
-  proof without_lead.backlog.same_size_ahead(before.backlog, riders.map(news => news.subject))
-  prove before.is_in_order(riders)
-  prove every other, item in before.backlog.items {
-    other == subject
-      or before.gets_its_turn(other, item, riders, recipient, @settings.timer_room - lead.size)
-  }
-
-  prove every other, _ in @backlog.items { other != subject and before.backlog.items.has(other) }
-  prove @backed_off(riders, before, now)
-  prove @tallied(riders, recipient, before)
-  prove @changed_only_sends(before)
+  riders = @pack_behind(subject, recipient, now)
   spec rode = riders
   spec before_lead = self
-  packed = [News { subject, version: lead.version, payload: lead.payload }] + riders
-  lead.count_send(recipient, @group)
-  if not lead.is_finished() {
-    lead.regulars = Set()
-    lead.timer.back_off(@settings.longest_wait, now, edit @rng)
-    @backlog.put(subject, lead)
-  }
+  packed = [@send(subject, recipient, :own_timer, now)] + riders
 
   // The proof is much quicker and steadier with these steps.
   prove packed[1..] == rode
@@ -715,18 +746,71 @@ fn Rumors.pack_with_lead(
   packed
 }
 
+// Packs what can ride along in the packet of a subject's timer, and leaves its own item as it is.
+fn Rumors.pack_behind(
+  edit self,
+  subject: Subject,
+  recipient: Peer,
+  now: MonotonicTime,
+) -> List<News<Subject>> {
+  claim if (old @backlog).items.has(subject) { unreachable never called }
+  claim identical(@item(subject), (old self).item(subject))
+  claim every news in result { news.subject != subject }
+  claim (old self).may_send(result, recipient) and (old self).is_in_order(result)
+  claim @counted(result, old self)
+  claim @timed_rides(result, recipient, old self, now)
+  claim @tallied(result, recipient, old self)
+  claim @overdue_count(now) <= (old self).overdue_count(now)
+  claim (old self).item(subject) is some(first)
+    and (old self).size_of_all(result) <= @settings.timer_room - first.size
+    and every other, item in old @backlog.items {
+      other == subject
+        or (old self).gets_its_turn(other, item, result, recipient, @timer_room() - first.size)
+    }
+
+  // The lead stays out of the backlog for now, so that it can't also ride along with itself.
+  spec before = self
+  lead = @backlog.take_out(subject)
+  spec without_lead = self
+  riders = @pack(recipient, @settings.timer_room - lead.size, now)
+
+  // What pack claims of the riders also holds of the backlog that had the lead in it.
+  proof without_lead.backlog.same_size_ahead(before.backlog, riders.map(news => news.subject))
+  prove before.is_in_order(riders)
+  prove every other, item in before.backlog.items {
+    other == subject
+      or before.gets_its_turn(other, item, riders, recipient, @settings.timer_room - lead.size)
+  }
+
+  prove every other, _ in @backlog.items { other != subject and before.backlog.items.has(other) }
+  prove @timed_rides(riders, recipient, before, now)
+  prove @tallied(riders, recipient, before)
+  prove @changed_only_sends(before)
+
+  prove may_wait(lead, @settings) and lead.tracks_only(@group)
+  prove every _, item in @backlog.items { item.serial != lead.serial }
+  prove @versions.get(subject) == lead.version
+  prove every other, item in @backlog.items { @versions.get(other) == item.version }
+  @backlog.put(subject, lead)
+  prove every other, item in @backlog.items { @versions.get(other) == item.version }
+  riders
+}
+
 // Starts an item's timer again without sending it.
 fn Rumors.put_off(edit self, subject: Subject, now: MonotonicTime) {
+  claim if (old @backlog).items.has(subject) { unreachable never called }
   claim @counted([], old self) and @has_same_counts(old self) and @changed_only(subject, old self)
   claim @item(subject) is some(item)
     and item.timer.is_backed_off((old @backlog).items[subject].timer, @settings.longest_wait, now)
     and not item.timer.has_run_out(now)
+    and identical(item.regulars, (old @backlog).items[subject].regulars)
   claim if (old @backlog).items[subject].timer.has_run_out(now) {
     @overdue_count(now) < (old self).overdue_count(now)
   }
 
   var item = @backlog.take_out(subject)
   item.timer.back_off(@settings.longest_wait, now, edit @rng)
+  prove may_wait(item, @settings) and item.tracks_only(@group)
   @backlog.put(subject, item)
 }
 
@@ -744,15 +828,34 @@ fn Rumors.retire(edit self, subject: Subject) {
   _ = @backlog.remove(subject)
 }
 
-// Counts a ride as one of a waiting item's sends, and retires the item if that was its last.
-fn Rumors.ride(edit self, subject: Subject, recipient: Peer, now: MonotonicTime) -> News<Subject> {
+// Going in another item's timer packet is a ride.
+type Occasion = ride | own_timer
+
+// Counts one send of a waiting item, and retires it if that was its last.
+fn Rumors.send(
+  edit self,
+  subject: Subject,
+  recipient: Peer,
+  occasion: Occasion,
+  now: MonotonicTime,
+) -> News<Subject> {
+  claim if (old @backlog).items.has(subject) { unreachable never called }
   claim result.subject == subject and (old self).is_waiting(result)
   claim @sends_left(subject) == (old self).sends_left(subject) - 1
   claim if @item(subject) is some(back) {
     (old self).item(subject) is some(was)
-      and identical(back, Item { ..was, sends: back.sends, counts: back.counts, timer: back.timer })
+      and identical(back, Item {
+        ..was,
+        sends: back.sends,
+        counts: back.counts,
+        regulars: back.regulars,
+        timer: back.timer,
+      })
       and back.is_tallied(was, recipient, @group)
-      and back.timer.is_backed_off(was.timer, @settings.longest_wait, now)
+      and match occasion {
+        :ride => @has_ridden(back, was, recipient, now)
+        :own_timer => @has_led(back, was, now)
+      }
   }
 
   claim @changed_only(subject, old self)
@@ -766,10 +869,14 @@ fn Rumors.ride(edit self, subject: Subject, recipient: Peer, now: MonotonicTime)
   item.count_send(recipient, @group)
   if item.is_finished() { return news }
 
+  if occasion is :own_timer { item.regulars = Set() }
   if not item.keeps_timer(recipient, @group) {
     item.timer.back_off(@settings.longest_wait, now, edit @rng)
   }
 
+  prove may_wait(item, @settings) and item.tracks_only(@group)
+  prove @versions.get(subject) == item.version
+  prove every other, each in @backlog.items { @versions.get(other) == each.version }
   @backlog.put(subject, item)
   news
 }
@@ -825,6 +932,16 @@ internal spec fn Rumors.count(self, member: Peer, subject: Subject) -> Int {
   @item(subject)?.count(member) else 0
 }
 
+internal spec fn Rumors.has_untold(self, subject: Subject) -> Bool {
+  any member in @group { @may_lack(member, subject) and @count(member, subject) == 0 }
+}
+
+// If an item is waiting, the peer would be a regular of news that replaced it.
+internal spec fn Rumors.will_be_regular(self, peer: Peer, subject: Subject) -> Bool {
+  item = @item(subject) else return true
+  item.regulars.has(peer) or item.count(peer) > 0
+}
+
 internal spec fn Rumors.deadline(self, subject: Subject) -> MonotonicTime {
   @item(subject)?.timer.deadline else MonotonicTime.distant_future()
 }
@@ -866,19 +983,14 @@ internal spec fn Rumors.spares(self, peer: Peer, subject: Subject, version: u64)
   }) and (not @is_unseen(subject, version) or @is_ahead(peer, subject, version))
 }
 
-spec fn Rumors.may_wait(self, subject: Subject, item: Item<Peer>) -> Bool {
-  // Only the newest version of a subject is ever waiting.
-  @versions.get(subject) == item.version
-    // It has a send left, and hasn't been said by enough peers to suppress it.
-    and item.sends < item.allowed_sends
-    and item.speakers.size < @settings.quiet_after
+spec fn may_wait<Peer: Key + Copy + Owned>(item: Item<Peer>, settings: Settings) -> Bool {
+  // It has a send left, and hasn't been said by enough peers to suppress it.
+  item.sends < item.allowed_sends
+    and item.speakers.size < settings.quiet_after
     // Its size is right, and it fits in a timer's packet.
-    and item.size == item.payload.size + @settings.item_overhead
-    and item.size <= @settings.timer_room
-    and item.serial < @next_serial
-    and @settings.first_wait <= item.timer.wait <= @settings.longest_wait
-    // It keeps counts only for members.
-    and every member, count in item.counts { @group.has(member) and count <= item.sends }
+    and item.size == item.payload.size + settings.item_overhead
+    and item.size <= settings.timer_room
+    and settings.first_wait <= item.timer.wait <= settings.longest_wait
 }
 
 spec fn Rumors.size_of(self, news: News<Subject>) -> Int {
@@ -898,7 +1010,7 @@ spec fn Rumors.is_waiting(self, news: News<Subject>) -> Bool {
 }
 
 // The item hasn't been sent, its first wait begins now, and it's the youngest that's waiting. It
-// has the deadline of any item that it replaced, if that comes before its own.
+// gets its regulars from any item that it replaced, and that item's deadline if it's the earlier.
 spec fn Rumors.is_fresh(
   self,
   subject: Subject,
@@ -910,9 +1022,11 @@ spec fn Rumors.is_fresh(
     and item.counts.is_empty()
     and item.timer.wait == @settings.first_wait
     and (if before.item(subject) is some(was) {
-      item.timer.runs_from_until(now, was.timer.deadline)
+      item.timer.runs_from_until(now, was.timer.deadline) and every peer: Peer {
+        item.regulars.has(peer) == (was.regulars.has(peer) or was.count(peer) > 0)
+      }
     } else {
-      item.timer.runs_from(now)
+      item.timer.runs_from(now) and item.regulars.is_empty()
     })
     and every _, other in @backlog.items { other.serial <= item.serial }
 }
@@ -932,7 +1046,7 @@ spec fn Rumors.may_send(self, packet: [News<Subject>], recipient: Peer) -> Bool 
 }
 
 // Each item in the packet has one send fewer than before, and every other has just as many. Apart
-// from that, only timers and members' counts have changed.
+// from that, only timers, regulars and members' counts have changed.
 spec fn Rumors.counted(self, packet: [News<Subject>], before: Rumors<Subject, Peer>) -> Bool {
   @changed_only_sends(before) and every subject: Subject { @is_counted(subject, packet, before) }
 }
@@ -962,7 +1076,8 @@ spec fn Rumors.is_counted(
       - (if packet.any(news => news.subject == subject) { 1 } else { 0 })
 }
 
-// Items may have been sent or have retired, and timers may have moved. Nothing else has changed.
+// Items may have been sent or have retired, and their timers and regulars may have changed. Nothing
+// else has.
 spec fn Rumors.changed_only_sends(self, before: Rumors<Subject, Peer>) -> Bool {
   @settings == before.settings
     and identical(@versions, before.versions)
@@ -974,6 +1089,7 @@ spec fn Rumors.changed_only_sends(self, before: Rumors<Subject, Peer>) -> Bool {
           ..was,
           sends: item.sends,
           counts: item.counts,
+          regulars: item.regulars,
           timer: item.timer,
         })
         and item.sends >= was.sends
@@ -1003,19 +1119,42 @@ spec fn Rumors.has_same_counts(self, before: Rumors<Subject, Peer>) -> Bool {
   }
 }
 
-// The timer of each item in the packet has backed off, and no other timer has changed.
-spec fn Rumors.backed_off(
+// The item has had a ride, and keeps its regulars. Its timer has backed off, unless the ride was to
+// a regular and left a member untold.
+spec fn Rumors.has_ridden(
+  self,
+  item: Item<Peer>,
+  was: Item<Peer>,
+  recipient: Peer,
+  now: MonotonicTime,
+) -> Bool {
+  identical(item.regulars, was.regulars)
+    and if was.is_ride_to_regular(recipient, @group) {
+      item.timer == was.timer
+    } else {
+      item.timer.is_backed_off(was.timer, @settings.longest_wait, now)
+    }
+}
+
+// The item has been sent by its own timer.
+spec fn Rumors.has_led(self, item: Item<Peer>, was: Item<Peer>, now: MonotonicTime) -> Bool {
+  item.regulars.is_empty() and item.timer.is_backed_off(was.timer, @settings.longest_wait, now)
+}
+
+// Each item in the packet has ridden, and no other's timer or regulars have changed.
+spec fn Rumors.timed_rides(
   self,
   packet: [News<Subject>],
+  recipient: Peer,
   before: Rumors<Subject, Peer>,
   now: MonotonicTime,
 ) -> Bool {
   every subject, item in @backlog.items {
     before.item(subject) is some(was)
       and if packet.any(news => news.subject == subject) {
-        item.timer.is_backed_off(was.timer, @settings.longest_wait, now)
+        @has_ridden(item, was, recipient, now)
       } else {
-        item.timer == was.timer
+        item.timer == was.timer and identical(item.regulars, was.regulars)
       }
   }
 }
@@ -1085,7 +1224,7 @@ spec fn Rumors.fills_behind_lead(self, packet: [News<Subject>], recipient: Peer)
 spec fn Rumors.has_forgotten(self, peer: Peer, before: Rumors<Subject, Peer>) -> Bool {
   @changed_only_peer(peer, before)
     and (every _, item in @backlog.items {
-      not item.holders.has(peer) and not item.counts.has(peer)
+      not item.holders.has(peer) and not item.counts.has(peer) and not item.regulars.has(peer)
     })
     and every other: Peer, subject: Subject, version: u64 {
       @is_ahead(other, subject, version)
@@ -1094,17 +1233,23 @@ spec fn Rumors.has_forgotten(self, peer: Peer, before: Rumors<Subject, Peer>) ->
 }
 
 // The same items are waiting, with the same sends and timers. All that's changed in them is this
-// peer's count, and whether it's known to have them.
+// peer's count, whether it's a regular, and whether it's known to have them.
 spec fn Rumors.changed_only_peer(self, peer: Peer, before: Rumors<Subject, Peer>) -> Bool {
   @settings == before.settings
     and identical(@versions, before.versions)
     and every subject: Subject {
       if @item(subject) is some(item) {
         before.item(subject) is some(was)
-          and identical(item, Item { ..was, holders: item.holders, counts: item.counts })
+          and identical(item, Item {
+            ..was,
+            holders: item.holders,
+            counts: item.counts,
+            regulars: item.regulars,
+          })
           and every other: Peer {
             other == peer
               or (item.holders.has(other) == was.holders.has(other)
+                and item.regulars.has(other) == was.regulars.has(other)
                 and item.counts.get(other) == was.counts.get(other))
           }
       } else {
