@@ -97,9 +97,25 @@ After a refusal, the old room is still in force, so the timers' packets may be t
 - **Each subject's version is kept until you `forget` it,** so that an echo can't restart a rumor. An acknowledgment of a version that you haven't seen is kept until you see it, or forget the subject or the peer.
 - **It believes what it's told.** Check who sent a packet before you call `hear` or `acknowledge`.
 
-With 100,000 items waiting, hearing or sending one takes about 2 µs. Packing also steps over the items that the recipient has or that are held back from it. That takes about 10 ms if it has all of them, and about 20 ms if they're all held back. It's paid for each packet, so hearing 40,000 items from one peer and replying after each takes about 13 s, and queuing them with a packet to one busy member after each takes about 15 s.
+## What it costs
+With 100,000 items waiting, hearing or sending one takes about 2 µs.
 
-A ride's time and an item's memory grow only with the peers that it has been sent to or that are known to have it. Sending each of 10,000 items to 12 of 10,000 members takes under 0.1 s. A timer's packet and `untold` do visit every member, in up to 0.1 ms for 10,000, and `remove_member` visits every member and every item. Asking for a smaller room visits every item, in about 0.4 ms for 100,000.
+**Stepping over items can cost far more.** Until it's full, a packet steps over the items that its recipient has or that are held back from it. That's paid again for each packet, a timer's as well as a ride's, so it grows with the number of those items times the number of packets. A held-back item also costs more for each member that's known to have it or has been sent it.
+
+| Case | About |
+|-|-|
+| One packet, when its recipient has all of 100,000 items | 10 ms |
+| One packet, when all 100,000 are held back | 15 ms |
+| The same, when 48 of 50 members have acknowledged them | 150 ms |
+| Hearing 40,000 items from one peer, and replying after each | 13 s |
+| Queuing 40,000, with a packet to one busy member after each | 15 s |
+| Following the deadlines with Ann and Bob as members, after hearing 50,000 items of 100 bytes from Ann and then 50,000 from Bob | 40 s |
+| The same with half as many items | 9 s |
+| The same 100,000, heard from the two in turn | 2 s |
+
+Another machine may take several times as long. slow/stepping_over.stet prints the times for held-back items and for the deadlines.
+
+Apart from that, a ride's time and an item's memory grow only with the peers that it has been sent to or that are known to have it. Its regulars take memory too. Sending each of 10,000 items to 12 of 10,000 members takes under 0.1 s. A timer's packet and `untold` do visit every member, in up to 0.1 ms for 10,000, and `remove_member` visits every member and every item. Asking for a smaller room visits every item, in about 0.4 ms for 100,000.
 
 ## What's proved
 Here the timers' peers are the members, or the list that you give `pack_overdue` if there are none. An item is overdue once its timer has run out.
