@@ -90,7 +90,7 @@ After a refusal, the old room is still in force, so the timers' packets may be t
 **A larger room doesn't bring back news that was refused.** You can queue your own again with the same version. Heard news has already counted as seen, so hearing that version again is a repeat, and queues nothing.
 
 ## What to watch for
-- **Gossip can miss a member.** In the demo's group, the defaults miss fewer than 1 in 20,000, and 8 sends with a `quiet_after` of 4 miss about 5 in 1,000. That's so with pings, with no traffic, and from inside a busy ring. If everyone has to hear, compare whole states now and then too.
+- **Gossip can miss a member.** For one rumor in the demo's group, the defaults miss fewer than 1 in 20,000, and 8 sends with a `quiet_after` of 4 miss about 5 in 1,000. That's so with pings, with no traffic, and from inside a busy ring. When all 50 announce at once, the defaults miss fewer than 1 in 15,000: about 1 in 31,000 with pings, 1 in 20,000 with no traffic, and 1 in 16,000 or 17,000 with a busy ring. If everyone has to hear, compare whole states now and then too.
 - **Remove a member that has gone.** It still takes its turns, and if you send it no packets, an item that has been to everyone else waits for its timer.
 - **A member that joins late can miss news.** If an item's timer has run out and every member is known to have it, it's suppressed and retires unsent. Until then it can still go to a newcomer.
 - **`TooLarge` from `hear` means that the news was newer,** so act on it then. It's never passed on, but its version counts as seen, and any older item about its subject is dropped. `TooLarge` from `queue` changes nothing, so you can shorten your news and try the same version again.
@@ -160,7 +160,7 @@ Here the timers' peers are the members, or the list that you give `pack_overdue`
 
 ## What's only tested
 - **Randomness:** that different seeds give different deadlines and recipients, that every bit of a seed counts, and that the draws are even.
-- **The defaults:** their values, and how many members they miss. test/reach.stet repeats that measure in the demo's group of 50, which loses a tenth of its packets. Other groups will differ.
+- **The defaults:** their values, and how many members they miss. test/reach.stet repeats that measure for one rumor, and slow/reach_at_once.stet for 50 at once. Both use the demo's group of 50, which loses a tenth of its packets. Other groups will differ.
 - **Order:** that `untold` lists each member once, in the order that they joined.
 - **Memory:** that an early acknowledgment is dropped once its news has arrived.
 - **Speed:** that a nearly full packet skips the items that are too large, and that queuing, hearing, acknowledging, forgetting a subject, retiring an item and finding the next timer don't visit every item. Nor does a packet to a peer that isn't a member, or asking for the same room or a larger one, and a ride doesn't visit every member. tests/large.tests runs out of time if one does. test/large_backlog.stet prints the times for 100,000 items, and fails only if an item costs 100 times what it does in a small backlog.

@@ -5,16 +5,22 @@ import parallel
 import rumors { Settings }
 import ../demo/group { Group, Traffic, member_count }
 
-// Returns how many in 10,000 of the other members never hear what one announces.
-fn miss_rate(settings: Settings, traffic: Traffic, run_count: Size) -> F64 {
+// Returns how many in 10,000 of the other members never hear a rumor, when this many members each
+// announce one at once.
+pub fn miss_rate(
+  settings: Settings,
+  traffic: Traffic,
+  run_count: Size,
+  rumor_count: Size = 1,
+) -> F64 {
   misses = parallel.filled_by(run_count, seed => {
     var group = Group.new(seed, MonotonicTime.distant_past(), settings)
-    group.members[0].announce(1, "here", group.now)
+    for id in 0..rumor_count { group.members[id].announce(1, "here", group.now) }
     group.run_until_quiet(traffic)
-    member_count - group.count_informed(0, "here")
+    List.filled_by(rumor_count, id => member_count - group.count_informed(u16(id), "here")).sum()
   })
 
-  10_000.0 * F64(misses.sum()) / F64(run_count * (member_count - 1))
+  10_000.0 * F64(misses.sum()) / F64(run_count * rumor_count * (member_count - 1))
 }
 
 fn main() {
