@@ -362,6 +362,8 @@ fn Rumors.count_speaker(edit self, peer: Peer, subject: Subject) {
   var item = @backlog.remove(subject) else return
   item.holders.add(peer)
   item.speakers.add(peer)
+  prove @versions.get(subject) == item.version
+  prove every other, each in @backlog.items { @versions.get(other) == each.version }
   if item.speakers.size < @settings.quiet_after { @backlog.put(subject, item) }
 }
 
