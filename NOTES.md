@@ -1,7 +1,7 @@
 # Notes
 
 ## Open questions about the spec
-- **What should a smaller room do to a waiting item that no longer fits?** The ticket only names a negative room as refused. But sending such an item would break rule 2, dropping it rule 3, and keeping it for rides alone rules 7 and 9. So that change is refused too (rule 12). The cost is that the old room stays in force until those items have gone, and more large news can come meanwhile. If the change should win, which rule gives way?
+- **Should a send be kept back for the timer when busy members could use them all?** With as many busy members as an item has sends, each version retires on rides to them, and so passes on no deadline and no regulars. The other members then only hear through those. That's left as it is, since keeping a send back would break rule 5, and regulars play no part in what's packed.
 
 ## Rules that must always hold
 1. Newer news replaces older news and starts a fresh count. Older or repeated news never displaces it, even after it has retired.
@@ -41,6 +41,9 @@
 - Adding a member keeps what it's known to have. Removing one forgets it as a peer, and forgetting a peer leaves it a member.
 - What a peer says or acknowledges counts whether or not it's a member.
 - Newer news starts with every count at 0. A send made while there were no members is in nobody's count.
+- Only a waiting item passes on a deadline and regulars. One that has retired, or was dropped for news that's too large, passes on neither.
+- An item's counts outlast its regulars, so the members that it was sent to before or by its own timer are regulars of the news that replaces it.
+- An overdue item that keeps its timer on a ride is still overdue, so `pack_overdue` sends it again at once.
 - A held-back item takes no room, loses no send and keeps its timer.
 - A timer's recipient is drawn evenly from the members that may lack its item and have the lowest count.
 - A member is untold about a subject if it may lack the waiting item and its count is 0.

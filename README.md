@@ -46,7 +46,7 @@ demo/member.stet is a whole member of a group, with a packet format, to start fr
 | `next_deadline()` | Says when to call `pack_overdue` next. |
 | `pack_overdue(now: now)` | Returns a packet and its recipient if a timer has run out, and retires overdue items that every member has. Call it until it returns none. |
 | `set_timer_room(room)` | Changes the room for news in a timer's packet, or fails with `RoomTooSmall` and changes nothing. |
-| `forget_peer(peer)` | Forgets what a peer is known to have and has been sent, for when it restarts. A member stays a member. |
+| `forget_peer(peer)` | Forgets what a peer is known to have and has been sent, for when it restarts. A member stays a member, but not a regular. |
 | `forget(subject)` | Drops a subject's item, its version and its acknowledgments. |
 | `members()` | Lists the members, in the order that they joined. |
 | `untold(subject)` | Lists those of them that may lack the subject's item and whose count is 0. If no item is waiting, there are none. |
@@ -59,7 +59,7 @@ demo/member.stet is a whole member of a group, with a packet format, to start fr
 | `quiet_after` | 8 | How many different peers have to say an item to suppress it, including the one that first told you. |
 | `item_overhead` | 0 | The bytes that your format adds to each payload. |
 | `timer_room` | 1200 | The room for news in a timer's packet. `queue` and `hear` fail with `TooLarge` for newer news that needs more. `set_timer_room` changes it later. |
-| `first_wait`, `longest_wait` | 1s, 30s | A timer runs out at random in the second half of its wait. The wait doubles each time the item is sent or the timer runs out. |
+| `first_wait`, `longest_wait` | 1s, 30s | A timer runs out at random in the second half of its wait. The wait doubles each time the item is sent or the timer runs out. "News that keeps changing", below, has the exceptions. |
 
 ## Members
 While there are members, a packet to anyone else is empty. What such a peer says or acknowledges still counts.
@@ -71,6 +71,16 @@ While there are members, a packet to anyone else is empty. What such a peer says
 - Newer news starts with every count at 0. A member's counts are 0 when it joins and when it's forgotten, so it then gets an item's sends until it has caught up.
 
 **With no members,** nobody takes turns. An item rides to any peer that may lack it, so one busy link can use up its sends. The timers then need a list of all your peers, as in `pack_overdue(peers, now)`. With no list or an empty one, they retire nothing and back off. While there are members, the list is ignored.
+
+## News that keeps changing
+When newer news replaces a waiting item, its wait, sends and counts start afresh. But it takes the old item's deadline if that's earlier than its own, even if it's already past. So a timer still runs out, however often the subject changes.
+
+It also has **regulars:** the old item's regulars, and the members whose count for the old item was above 0. Other news has none. They stop a busy member's rides from putting off the timer that would tell the rest.
+
+- A ride to a regular leaves the item's wait and deadline alone, if some member is still untold after it. It costs a send and adds to the count as usual. Going in another item's timer packet is a ride too.
+- Every other send backs the timer off, so rides to ever new members still spare you timer packets.
+- An item loses all its regulars when its own timer sends it. A peer that's forgotten or removed stops being one.
+- Regulars play no part in what's packed, in who is untold or in a timer's draw.
 
 ## Changing the room
 When your packet size changes, give the timers a new room. `timer_room()` reads the one that's in force.
@@ -92,6 +102,11 @@ After a refusal, the old room is still in force, so the timers' packets may be t
 ## What to watch for
 - **Gossip can miss a member.** For one rumor in the demo's group, the defaults miss fewer than 1 in 20,000, and 8 sends with a `quiet_after` of 4 miss about 5 in 1,000. That's so with pings, with no traffic, and from inside a busy ring. When all 50 announce at once, the defaults miss fewer than 1 in 15,000: about 1 in 31,000 with pings, 1 in 20,000 with no traffic, and 1 in 16,000 or 17,000 with a busy ring. If everyone has to hear, compare whole states now and then too.
 - **Remove a member that has gone.** It still takes its turns, and if you send it no packets, an item that has been to everyone else waits for its timer.
+- **A member that keeps restarting can take every send.** Each `forget_peer` puts its counts back to 0, so an item can retire with the others untold.
+- **A small item can spend all its sends at once,** by riding in a burst of packets, such as the timers' packets for twelve large items. One short outage would then lose it.
+- **Busy members can use up a small allowance.** If there are as many of them as an item has sends, each version can retire on rides to them before its timer runs out. The rest then depend on those members to pass it on.
+- **Peers that aren't members can suppress an item.** Once `quiet_after` of them have said it, it retires, even if every member is untold.
+- **A smaller room can be refused for as long as large news keeps coming,** since a waiting item has to fit in it. The timers use the old room meanwhile.
 - **A member that joins late can miss news.** If an item's timer has run out and every member is known to have it, it's suppressed and retires unsent. Until then it can still go to a newcomer.
 - **`TooLarge` from `hear` means that the news was newer,** so act on it then. It's never passed on, but its version counts as seen, and any older item about its subject is dropped. `TooLarge` from `queue` changes nothing, so you can shorten your news and try the same version again.
 - **Each subject's version is kept until you `forget` it,** so that an echo can't restart a rumor. An acknowledgment of a version that you haven't seen is kept until you see it, or forget the subject or the peer.
@@ -121,7 +136,7 @@ Apart from that, a ride's time and an item's memory grow only with the peers tha
 Here the timers' peers are the members, or the list that you give `pack_overdue` if there are none. An item is overdue once its timer has run out.
 
 **News**
-- Newer news replaces older, and starts with every count at 0, a timer at `first_wait`, and all of the sends that its own allowance or the settings give it. Older or repeated news displaces nothing, and nor does news that `queue` refuses. A subject's version never goes down unless you `forget` it.
+- Newer news replaces older, and starts with every count at 0, a wait of `first_wait`, and all of the sends that its own allowance or the settings give it. Older or repeated news displaces nothing, and nor does news that `queue` refuses. A subject's version never goes down unless you `forget` it.
 - Once you've heard a version, whatever its size, nothing older about that subject is sent or called newer, until you forget the subject. If `hear` refuses it, nothing about the subject waits until a higher version comes.
 - Each packet that carries an item costs it exactly one send, and it waits until it has none left, unless it's replaced, suppressed or forgotten.
 - An item is suppressed in just two ways: when `quiet_after` different peers have said it, and when `pack_overdue` finds it overdue and known to every one of at least one peer.
@@ -141,7 +156,11 @@ Here the timers' peers are the members, or the list that you give `pack_overdue`
 - A timer's packet starts with the item whose timer ran out first, of those that some peer may lack. The rest of it is filled as `pack` would fill it.
 
 **Timers**
-- A timer runs out in the second half of its wait. Each time the item is sent, its timer starts again with twice the wait, up to `longest_wait`. So does an overdue timer when `pack_overdue` has no peers. Nothing else moves a timer, apart from newer news. The wait doesn't stop an item from riding, even in other timers' packets, so all of its sends can go at once.
+- A timer runs out in the second half of its wait, or at the deadline of the item that its news replaced, if that's earlier. So newer news never has a later deadline than the waiting item whose place it takes.
+- A ride to a regular that leaves some member untold never moves the item's timer, whether it's from `pack` or in another item's timer packet.
+- At every other send, the item's timer starts again with twice the wait, up to `longest_wait`. So does an overdue timer when `pack_overdue` has no peers. Nothing else moves a timer. The wait doesn't stop an item from riding, even in other timers' packets, so all of its sends can go at once.
+- Newer news has just the regulars that are described above. It loses them all when its own timer sends it, and one when that peer is forgotten or removed. Nothing else changes them.
+- Once a member has been sent a waiting item, no run of new versions and rides to that member makes the subject's deadline later. That lasts while some member stays untold, no other packet is made, and the member isn't forgotten or removed.
 - `next_deadline` is the earliest of all the timers, and `pack_overdue` sends nothing before it.
 - `pack` and `pack_overdue` never loop forever. If you keep calling `pack_overdue` with the same time, it returns none in the end, and no timer is left overdue. By then each overdue item that some peer may lack has been sent to at least one of them. The other overdue items have retired, unless there are no peers.
 - With at least one peer and no more news, calling `pack_overdue` at each deadline ends with nothing waiting.
@@ -153,17 +172,19 @@ Here the timers' peers are the members, or the list that you give `pack_overdue`
 - Newer news is too large just when it needs more than the room that's in force, and its refusal gives that room. Every waiting item fits in that room, and all of the above holds however often it changes.
 
 **Where the proofs stop**
-- They're checked for subjects and peers that are both Text, both Int or both u16. Those about a whole run of calls, in proved.stet, are only for Text.
-- They're about calls that return. The package's own indexes and sums can't fail, apart from the count of items ever queued, which would have to reach 2^56. Stet's libraries aren't proved free of panics here.
+- They're checked for subjects and peers that are both Text, both Int or both u16. Those about a whole run of calls, in proved.stet, are only for Text. Your program's release doesn't prove them again for its own types.
+- They're about calls that return. The package's own explicit panic is never reached, and its indexes and sums can't fail, apart from the count of items ever queued, which would have to reach 2^56. Stet's libraries aren't proved free of panics here.
 - A deadline of `MonotonicTime.distant_future()` never counts as overdue, so an item whose waits reach that far is left waiting for a ride.
 - They don't cover the demo, your packet format, or whether a packet arrives.
 
 ## What's only tested
 - **Randomness:** that different seeds give different deadlines and recipients, that every bit of a seed counts, and that the draws are even.
 - **The defaults:** their values, and how many members they miss. test/reach.stet repeats that measure for one rumor, and slow/reach_at_once.stet for 50 at once. Both use the demo's group of 50, which loses a tenth of its packets. Other groups will differ.
+- **Releasing:** that a program which imports the package can be released. test/importer.sh releases this page's first example, the demo, and a program that makes every call with several types.
+- **News that keeps changing:** that it does reach every member, which depends on the timers' draws. Also that its deadline is exactly the earlier of the old one and its own draw.
 - **Order:** that `untold` lists each member once, in the order that they joined.
 - **Memory:** that an early acknowledgment is dropped once its news has arrived.
-- **Speed:** that a nearly full packet skips the items that are too large, and that queuing, hearing, acknowledging, forgetting a subject, retiring an item and finding the next timer don't visit every item. Nor does a packet to a peer that isn't a member, or asking for the same room or a larger one, and a ride doesn't visit every member. tests/large.tests runs out of time if one does. test/large_backlog.stet prints the times for 100,000 items, and fails only if an item costs 100 times what it does in a small backlog.
+- **Speed:** that a nearly full packet skips the items that are too large, and that queuing, hearing, acknowledging, forgetting a subject, retiring an item and finding the next timer don't visit every item. Nor does a packet to a peer that isn't a member, or asking for the same room or a larger one, and a ride doesn't visit every member. Neither a ride nor newer news visits every regular. tests/large.tests runs out of time if one does. test/large_backlog.stet prints the times for 100,000 items, and fails only if an item costs 100 times what it does in a small backlog.
 
 Random runs of calls are also compared with a plain model, in tests/model.tests.
 
