@@ -120,11 +120,11 @@ With 100,000 items waiting, hearing or sending one takes about 2 µs.
 | Case | About |
 |-|-|
 | One packet, when its recipient has all of 100,000 items | 10 ms |
-| One packet, when all 100,000 are held back | 15 ms |
-| The same, when 48 of 50 members have acknowledged them | 150 ms |
+| One packet, when all 100,000 are held back | 10 to 20 ms |
+| The same, when 48 of 50 members have acknowledged them | 110 to 170 ms |
 | Hearing 40,000 items from one peer, and replying after each | 13 s |
 | Queuing 40,000, with a packet to one busy member after each | 15 s |
-| Following the deadlines with Ann and Bob as members, after hearing 50,000 items of 100 bytes from Ann and then 50,000 from Bob | 40 s |
+| Following the deadlines with Ann and Bob as members, after hearing 50,000 items of 100 bytes from Ann and then 50,000 from Bob | 40 to 55 s |
 | The same with half as many items | 9 s |
 | The same 100,000, heard from the two in turn | 2 s |
 
