@@ -1,12 +1,5 @@
+import ./tests/helpers { deadline, follow_deadlines, new_rumors, news, start }
 import ./tests/model { Model }
-
-const start = MonotonicTime.distant_past() + 1h
-
-fn new_rumors(settings: Settings) -> Rumors<Text, Text> { Rumors.new(settings, 1) }
-
-fn news(subject: Str, version: u64, size: Size = 10) -> News<Text> {
-  News { subject, version, payload: List.filled(size, u8.wrap(version)) }
-}
 
 test "the defaults are those that the README gives" {
   expect Settings {} == Settings {
@@ -33,7 +26,7 @@ test "only newer news is queued" {
 }
 
 test "each subject has its own versions, over the whole range" {
-  var rumors = new_rumors(Settings {})
+  var rumors = new_rumors()
   expect rumors.queue(news("a", u64.max_value()), start) == :newer
   expect rumors.queue(news("b", 0), start) == :newer
   expect rumors.queue(news("a", 0), start) == :older
@@ -41,7 +34,7 @@ test "each subject has its own versions, over the whole range" {
 }
 
 test "a forgotten subject starts from nothing" {
-  var rumors = new_rumors(Settings {})
+  var rumors = new_rumors()
   _ = rumors.queue(news("a", 5), start)
   rumors.forget("a")
   expect rumors.version("a") is none and rumors.sends_left("a") == 0
@@ -78,7 +71,7 @@ test "newer news is sent in place of older, with a fresh count" {
 }
 
 test "the least sent go first, and among equals the oldest" {
-  var rumors = new_rumors(Settings {})
+  var rumors = new_rumors()
   for subject in ["c", "a", "b"] { _ = rumors.queue(news(subject, 1), start) }
   expect subjects(rumors.pack("ann", 20, start)) == "c a"
   expect subjects(rumors.pack("ann", 20, start)) == "b c"
@@ -87,7 +80,7 @@ test "the least sent go first, and among equals the oldest" {
 }
 
 test "smaller items fill the gap that a larger one can't" {
-  var rumors = new_rumors(Settings {})
+  var rumors = new_rumors()
   _ = rumors.queue(news("tiny", 1, size: 1), start)
   _ = rumors.pack("ann", 1, start)
   for size in [4, 50, 7, 6] { _ = rumors.queue(news("{size}", 1, size), start) }
@@ -104,14 +97,14 @@ test "each item's overhead counts against the room" {
 }
 
 test "an empty payload fits in a full packet, but not in one that's over its limit" {
-  var rumors = new_rumors(Settings {})
+  var rumors = new_rumors()
   _ = rumors.queue(news("a", 1, size: 0), start)
   expect rumors.pack("ann", each(-1, Int.min_value()), start) == []
   expect subjects(rumors.pack("ann", each(0, Int.max_value()), start)) == "a"
 }
 
 test "news from a peer is passed on to the others, and not back" {
-  var rumors = new_rumors(Settings {})
+  var rumors = new_rumors()
   expect rumors.hear("ann", news("a", 1), start) == :newer
   expect rumors.pack("ann", 100, start) == [] and rumors.sends_left("a") == 12
   expect rumors.pack("bob", 100, start) == [news("a", 1)]
@@ -171,19 +164,15 @@ test "a peer that restarts is told again, but counts only once" {
 }
 
 test "of two items sent equally often, the one that fewer peers have said goes first" {
-  var rumors = new_rumors(Settings {})
+  var rumors = new_rumors()
   _ = rumors.hear("bob", news("heard", 1), start)
   _ = rumors.queue(news("own", 1), start)
   expect subjects(rumors.pack("ann", 100, start)) == "own heard"
 }
 
-fn deadline(rumors: Rumors<Text, Text>) -> MonotonicTime {
-  rumors.next_deadline() else panic("nothing is waiting")
-}
-
 test "an item with no ride is sent by its timer, at ever longer waits" {
   settings = Settings { allowed_sends: 5, first_wait: 1s, longest_wait: 5s }
-  var rumors = Rumors<Text, Text>.new(settings, each(0..20)), now = start
+  var rumors = new_rumors(settings, seed: each(0..20)), now = start
   _ = rumors.queue(news("a", 1), now)
   for wait in [1s, 2s, 4s, 5s, 5s] {
     expect wait / 2 <= deadline(rumors) - now <= wait
@@ -197,7 +186,7 @@ test "an item with no ride is sent by its timer, at ever longer waits" {
 
 // Returns when each of an item's timers ran out, and whom it told.
 fn timer_history(seed: i128) -> List<(MonotonicTime, Text)> {
-  var rumors = Rumors<Text, Text>.new(Settings {}, seed), history = List<(MonotonicTime, Text)>()
+  var rumors = new_rumors(seed: seed), history = List<(MonotonicTime, Text)>()
   _ = rumors.queue(news("a", 1), start)
   while rumors.next_deadline() is some(now) {
     packet = rumors.pack_overdue(["ann", "bob", "cat"], now) else panic("a timer has run out")
@@ -246,7 +235,7 @@ test "each timer that a member starts gets a new random deadline" {
 }
 
 test "a ride puts the timer off, and newer news starts it afresh" {
-  var rumors = new_rumors(Settings {})
+  var rumors = new_rumors()
   _ = rumors.queue(news("a", 1), start)
   _ = rumors.pack("ann", 100, start + 400ms)
   expect deadline(rumors) >= start + 1400ms
@@ -255,7 +244,7 @@ test "a ride puts the timer off, and newer news starts it afresh" {
 }
 
 test "items that share a timer's packet all back off" {
-  var rumors = new_rumors(Settings {}), now = start
+  var rumors = new_rumors(), now = start
   for n in 0..20 { _ = rumors.queue(news("{n}", 1), now) }
   for wait in [1s, 2s, 4s, 8s] {
     expect deadline(rumors) - now >= wait / 2
@@ -277,7 +266,7 @@ test "a timer's packet stays within timer_room, and larger news is refused" {
 }
 
 test "newer news that's heard but too large stops the older, and counts as seen" {
-  var rumors = new_rumors(Settings {})
+  var rumors = new_rumors()
   _ = rumors.queue(news("door", 1), start)
   large = news("door", 3, size: 1300)
   expect rumors.hear("ann", large, start) fails TooLarge { size: 1300, timer_room: 1200 }
@@ -296,7 +285,7 @@ test "newer news that's heard but too large stops the older, and counts as seen"
 }
 
 test "our own news that's too large can be shortened and queued again" {
-  var rumors = new_rumors(Settings {})
+  var rumors = new_rumors()
   _ = rumors.queue(news("door", 1), start)
   expect rumors.queue(news("door", 3, size: 1201), start) fails TooLarge { .. }
   expect rumors.version("door") == 1 and rumors.sends_left("door") == 12
@@ -304,7 +293,7 @@ test "our own news that's too large can be shortened and queued again" {
 }
 
 test "an acknowledgment of a later version outlasts news that's too large" {
-  var rumors = new_rumors(Settings {})
+  var rumors = new_rumors()
   rumors.acknowledge("bob", "door", 4)
   expect rumors.hear("ann", news("door", 3, size: 1201), start) fails TooLarge { .. }
   expect rumors.version("door") == 3
@@ -314,7 +303,7 @@ test "an acknowledgment of a later version outlasts news that's too large" {
 }
 
 test "an early acknowledgment is dropped when its news arrives, even if that's too large" {
-  var rumors = new_rumors(Settings {})
+  var rumors = new_rumors()
   rumors.acknowledge("bob", "door", 3)
   _ = rumors.hear("ann", news("door", 3, size: each(10, 1201)), start) catch _ {}
   expect rumors.ahead == Ahead.new()
@@ -348,7 +337,7 @@ test "a timer picks evenly in a large group" {
 }
 
 test "an overdue item that every peer has retires, and keeps its version" {
-  var rumors = new_rumors(Settings {})
+  var rumors = new_rumors()
   _ = rumors.hear("ann", news("lamp", 7), start)
   expect rumors.pack_overdue(["ann"], start + 1s) is none
   expect rumors.waiting_count() == 0 and rumors.next_deadline() is none
@@ -358,7 +347,7 @@ test "an overdue item that every peer has retires, and keeps its version" {
 }
 
 test "before its timer runs out, or with no peers, an item keeps its sends for a newcomer" {
-  var rumors = new_rumors(Settings {})
+  var rumors = new_rumors()
   _ = rumors.hear("ann", news("lamp", 7), start)
   expect rumors.pack_overdue(["ann"], start + 400ms) is none and rumors.sends_left("lamp") == 12
   expect rumors.pack_overdue([], start + 1s) is none and rumors.sends_left("lamp") == 12
@@ -370,7 +359,7 @@ test "before its timer runs out, or with no peers, an item keeps its sends for a
 
 test "of two overdue items, the one that every peer has retires, and the other is sent" {
   // Either timer may run out first.
-  var rumors = Rumors<Text, Text>.new(Settings {}, each(0..20))
+  var rumors = new_rumors(seed: each(0..20))
   for subject in ["door", "bell"] {
     _ = rumors.queue(news(subject, 1), start)
     rumors.acknowledge("ann", subject, 1)
@@ -383,33 +372,23 @@ test "of two overdue items, the one that every peer has retires, and the other i
   expect rumors.sends_left("door") == 0 and rumors.sends_left("bell") == 11
 }
 
-// Returns the packets that the timers send, until nothing is waiting.
-fn follow_deadlines(edit rumors: Rumors<Text, Text>, peers: [Text]) -> List<Packet<Text, Text>> {
-  var packets = List<Packet<Text, Text>>()
-  while rumors.next_deadline() is some(now) {
-    while rumors.pack_overdue(peers, now) is some(packet) { packets.push(packet) }
-  }
-
-  packets
-}
-
 test "an item doesn't retire for a peer that had it and has been forgotten" {
-  var rumors = new_rumors(Settings {})
+  var rumors = new_rumors()
   _ = rumors.queue(news("door", 1), start)
   rumors.acknowledge("ann", "door", 1)
   rumors.forget_peer("ann")
   to_ann = Packet<Text, Text> { recipient: "ann", news: [news("door", 1)] }
-  expect follow_deadlines(edit rumors, ["ann"]) == List.filled(12, to_ann)
+  expect follow_deadlines(edit rumors, ["ann"]).map(sent => sent.packet) == List.filled(12, to_ann)
   expect rumors.waiting_count() == 0
 }
 
 test "the README's example ends with Ann as its only peer" {
-  var rumors = Rumors<Text, Text>.new(Settings { allowed_sends: 2 }, each(0..20))
+  var rumors = new_rumors(Settings { allowed_sends: 2 }, seed: each(0..20))
   door = News<Text> { subject: "door", version: 2, payload: "door 2 open".bytes }
   _ = rumors.queue(door, start)
   _ = rumors.hear("ann", News { subject: "lamp", version: 7, payload: "lamp 7 lit".bytes }, start)
   expect rumors.pack("ann", 100, start) == [door]
-  expect follow_deadlines(edit rumors, ["ann"])
+  expect follow_deadlines(edit rumors, ["ann"]).map(sent => sent.packet)
     == [Packet<Text, Text> { recipient: "ann", news: [door] }]
 }
 
@@ -437,7 +416,7 @@ test "suppression stops the timer" {
 }
 
 test "a call that comes very late sends an item once, and doesn't catch up" {
-  var rumors = new_rumors(Settings {})
+  var rumors = new_rumors()
   late = each(start + 1000h, MonotonicTime.distant_future())
   _ = rumors.queue(news("a", 1), start)
   _ = rumors.hear("ann", news("b", 1), start)

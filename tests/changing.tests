@@ -1,40 +1,11 @@
 // Tries a subject that keeps changing, as a user would.
 
 import random
-import rumors { News, Packet, Rumors, Settings }
-
-const start = MonotonicTime.distant_past()
-
-fn door(version: Int) -> News<Text> {
-  News { subject: "door", version: u64(version), payload: List.filled(10, u8.wrap(version)) }
-}
-
-fn with_members(members: [Text], seed: Int) -> Rumors<Text, Text> {
-  var rumors = Rumors<Text, Text>.new(Settings {}, seed)
-  for member in members { rumors.add_member(member) }
-  rumors
-}
-
-// Returns the time from the start to the next deadline.
-fn deadline(rumors: Rumors<Text, Text>) -> Duration {
-  (rumors.next_deadline() else panic("nothing is waiting")) - start
-}
-
-// Returns the packets that the timers send up to a time, and when each went.
-fn follow_deadlines(
-  edit rumors: Rumors<Text, Text>,
-  until: MonotonicTime,
-) -> List<(MonotonicTime, Packet<Text, Text>)> {
-  var sent = List<(MonotonicTime, Packet<Text, Text>)>()
-  while rumors.next_deadline() is some(now) and now <= until {
-    while rumors.pack_overdue(now: now) is some(packet) { sent.push((now, packet)) }
-  }
-
-  sent
-}
+import rumors { Packet, Rumors }
+import ./helpers { deadline, door, follow_deadlines, lamp, new_rumors, start }
 
 test "newer news takes the earlier of the old deadline and its own, and starts its wait afresh" {
-  var rumors = with_members(["ann"], each(0..20))
+  var rumors = new_rumors(members: ["ann"], seed: each(0..20))
   _ = rumors.queue(door(1), start)
   first = deadline(rumors)
   _ = rumors.queue(door(2), start + 500ms)
@@ -42,14 +13,14 @@ test "newer news takes the earlier of the old deadline and its own, and starts i
 
   expect rumors.pack_overdue(now: start + 1s)
     == Packet<Text, Text> { recipient: "ann", news: [door(2)] }
-  expect 2s <= deadline(rumors) <= 3s
+  expect 2s <= deadline(rumors) - start <= 3s
 
   _ = rumors.queue(door(3), start + 1s)
-  expect 1.5s <= deadline(rumors) <= 2s
+  expect 1.5s <= deadline(rumors) - start <= 2s
 }
 
 test "newer news takes a deadline that's already past" {
-  var rumors = with_members(["ann"], each(0..20))
+  var rumors = new_rumors(members: ["ann"], seed: each(0..20))
   _ = rumors.queue(door(1), start)
   first = deadline(rumors)
   _ = rumors.queue(door(2), start + 5s)
@@ -58,15 +29,15 @@ test "newer news takes a deadline that's already past" {
 }
 
 test "a forgotten item passes on no deadline" {
-  var rumors = with_members(["ann"], each(0..20))
+  var rumors = new_rumors(members: ["ann"], seed: each(0..20))
   _ = rumors.queue(door(1), start)
   rumors.forget("door")
   _ = rumors.queue(door(2), start + 5s)
-  expect 5.5s <= deadline(rumors) <= 6s
+  expect 5.5s <= deadline(rumors) - start <= 6s
 }
 
 test "the deadline is exactly the earlier of the two" (seed: Int, gap: u8, has_ridden: Bool) {
-  var rumors = with_members(["ann"], seed)
+  var rumors = new_rumors(members: ["ann"], seed: seed)
   _ = rumors.queue(door(1), start)
   if has_ridden { _ = rumors.pack("ann", 100, start) }
   first = deadline(rumors)
@@ -82,7 +53,7 @@ test "the deadline is exactly the earlier of the two" (seed: Int, gap: u8, has_r
 
 test "a subject that changes every 400 ms keeps being sent, whether it's queued or heard" {
   is_heard = each(false, true)
-  var rumors = with_members(["ann"], each(0..3)), due = start + 1s
+  var rumors = new_rumors(members: ["ann"], seed: each(0..3)), due = start + 1s
   if is_heard { rumors.add_member("bob") }
   for version in 0..9000 {
     now = start + version * 400ms
@@ -92,9 +63,10 @@ test "a subject that changes every 400 ms keeps being sent, whether it's queued 
       rumors.queue(door(version), now)
     }
 
-    for (time, packet) in follow_deadlines(edit rumors, now + 400ms) {
-      expect time <= due and packet.recipient == "ann" and packet.news == [door(version)]
-      due = time + 1.4s
+    for sent in follow_deadlines(edit rumors, until: now + 400ms) {
+      expect sent.time <= due
+      expect sent.packet.recipient == "ann" and sent.packet.news == [door(version)]
+      due = sent.time + 1.4s
     }
   }
 
@@ -103,7 +75,7 @@ test "a subject that changes every 400 ms keeps being sent, whether it's queued 
 
 // Door 1 has ridden to Ann, and door 2 has replaced it at 1 s.
 fn with_ann_as_regular(members: [Text], seed: Int) -> Rumors<Text, Text> {
-  var rumors = with_members(members, seed)
+  var rumors = new_rumors(members: members, seed: seed)
   _ = rumors.queue(door(1), start)
   expect rumors.pack("ann", 100, start) == [door(1)]
   _ = rumors.queue(door(2), start + 1s)
@@ -113,14 +85,14 @@ fn with_ann_as_regular(members: [Text], seed: Int) -> Rumors<Text, Text> {
 test "a ride to a regular leaves the timer alone, and a ride to another member doesn't" {
   var rumors = with_ann_as_regular(["ann", "bob", "cy"], each(0..20))
   first = deadline(rumors)
-  expect 1s <= first <= 2s and rumors.untold("door") == ["ann", "bob", "cy"]
+  expect 1s <= first - start <= 2s and rumors.untold("door") == ["ann", "bob", "cy"]
 
   expect rumors.pack("ann", 100, start + 1s) == [door(2)]
   expect rumors.sends_left("door") == 11 and deadline(rumors) == first
   expect rumors.pack("ann", 100, start + 1s) == []
 
   expect rumors.pack("bob", 100, start + 1s) == [door(2)]
-  expect rumors.sends_left("door") == 10 and 2s <= deadline(rumors) <= 3s
+  expect rumors.sends_left("door") == 10 and 2s <= deadline(rumors) - start <= 3s
 }
 
 test "a ride to a regular backs the timer off if it leaves nobody untold" {
@@ -131,7 +103,7 @@ test "a ride to a regular backs the timer off if it leaves nobody untold" {
   }
 
   expect rumors.pack("ann", 100, start + 1s) == [door(2)]
-  expect rumors.sends_left("door") == 11 and 2s <= deadline(rumors) <= 3s
+  expect rumors.sends_left("door") == 11 and 2s <= deadline(rumors) - start <= 3s
 }
 
 test "a peer that's forgotten or removed stops being a regular" {
@@ -144,7 +116,7 @@ test "a peer that's forgotten or removed stops being a regular" {
   }
 
   expect rumors.pack("ann", 100, start + 1s) == [door(2)]
-  expect rumors.sends_left("door") == 11 and 2s <= deadline(rumors) <= 3s
+  expect rumors.sends_left("door") == 11 and 2s <= deadline(rumors) - start <= 3s
 }
 
 test "a member stays a regular through versions that it isn't sent" {
@@ -160,37 +132,36 @@ test "an item loses its regulars when its own timer sends it" {
   told = rumors.pack_overdue(now: start + 2s)?.recipient else panic("its timer has run out")
 
   // The ride didn't double the wait.
-  expect told != "ann" and 3s <= deadline(rumors) <= 4s
+  expect told != "ann" and 3s <= deadline(rumors) - start <= 4s
 
   // Both are regulars of door 3, and its timer goes to at most one of them.
   rumors.add_member("dee")
   _ = rumors.queue(door(3), start + 2s)
   told_next = rumors.pack_overdue(now: start + 3s)?.recipient else panic("its timer has run out")
   expect rumors.pack(if told_next == "ann" { told } else { "ann" }, 100, start + 3s) == [door(3)]
-  expect 5s <= deadline(rumors) <= 7s
+  expect 5s <= deadline(rumors) - start <= 7s
 }
 
 test "an overdue item that rides to a regular in another's timer packet still gets its own" {
   var rumors = with_ann_as_regular(["ann", "bob"], each(0..20))
   first = deadline(rumors)
-  lamp = News<Text> { ..door(7), subject: "lamp" }
-  _ = rumors.hear("bob", lamp, start)
+  _ = rumors.hear("bob", lamp(7), start)
 
   now = start + 2s
   expect rumors.pack_overdue(now: now)
-    == Packet<Text, Text> { recipient: "ann", news: [lamp, door(2)] }
+    == Packet<Text, Text> { recipient: "ann", news: [lamp(7), door(2)] }
   expect deadline(rumors) == first
   expect rumors.pack_overdue(now: now) == Packet<Text, Text> { recipient: "bob", news: [door(2)] }
   expect rumors.pack_overdue(now: now) is none
 }
 
 test "a subject that changes each second reaches the members that get no rides" {
-  var rumors = with_members(["ann", "bob", "cy"], each(0..3)), told = List<Text>()
+  var rumors = new_rumors(members: ["ann", "bob", "cy"], seed: each(0..3)), told = List<Text>()
   for version in 0..3600 {
     now = start + version * 1s
     _ = rumors.queue(door(version), now)
     expect rumors.pack("ann", 100, now) == [door(version)]
-    for (_, packet) in follow_deadlines(edit rumors, now + 1s) { told.push(packet.recipient) }
+    for sent in follow_deadlines(edit rumors, until: now + 1s) { told.push(sent.packet.recipient) }
   }
 
   for member in ["bob", "cy"] { expect told.count(each => each == member) >= 1500 }
@@ -203,7 +174,7 @@ test "however often a subject changes, rides to busy members don't keep it from 
   members = List.filled_by(rng.between(2, 5), n => "{n}")
   busy = members[..rng.below(members.size)]
   period = rng.between(100, 2000) * 1ms
-  var rumors = with_members(members, seed), told = Set<Text>()
+  var rumors = new_rumors(members: members, seed: seed), told = Set<Text>()
 
   // In this time the timers draw a recipient so often that chance can't explain a miss.
   for version in 0..5m.ms() / period.ms() {
@@ -218,7 +189,9 @@ test "however often a subject changes, rides to busy members don't keep it from 
       if rumors.pack(member, 100, now) == [door(version)] { told.add(member) }
     }
 
-    for (_, packet) in follow_deadlines(edit rumors, now + period) { told.add(packet.recipient) }
+    for sent in follow_deadlines(edit rumors, until: now + period) {
+      told.add(sent.packet.recipient)
+    }
   }
 
   expect told == Set.of(members)

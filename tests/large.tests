@@ -2,11 +2,11 @@
 // few items, and minutes if it visits them all. So if one runs out of time, don't give it more.
 
 import rumors { News, RoomTooSmall, Rumors, Settings }
+import ./helpers { start }
 
 const item_count = 100_000
-const start = MonotonicTime.distant_past()
 
-fn news(subject: Int, size: Size) -> News<Int> {
+fn numbered_news(subject: Int, size: Size) -> News<Int> {
   News { subject, version: 1, payload: List.filled(size, u8(0)) }
 }
 
@@ -14,7 +14,7 @@ fn news(subject: Int, size: Size) -> News<Int> {
 fn large_backlog() -> Rumors<Int, Int> {
   var rumors = Rumors<Int, Int>.new(Settings { allowed_sends: 2 * item_count }, 1)
   for subject in 0..item_count {
-    _ = rumors.queue(news(subject, 20 + subject % 20), start) catch e { panic("{e}") }
+    _ = rumors.queue(numbered_news(subject, 20 + subject % 20), start) catch e { panic("{e}") }
   }
 
   rumors
@@ -22,7 +22,7 @@ fn large_backlog() -> Rumors<Int, Int> {
 
 test "a nearly full packet skips the items that are too large, and finds the one that fits" {
   var rumors = large_backlog()
-  small = news(item_count, 19)
+  small = numbered_news(item_count, 19)
   _ = rumors.queue(small, start)
   for _ in 0..item_count { expect rumors.pack(0, 19, start) == [small] }
 }
@@ -49,7 +49,7 @@ test "an item that every peer has retires without a visit to the others" {
 test "a call about one subject doesn't visit the others" {
   var rumors = large_backlog()
   for subject in 0..item_count {
-    expect rumors.hear(0, news(subject, 20), start) == :same
+    expect rumors.hear(0, numbered_news(subject, 20), start) == :same
     rumors.acknowledge(1, subject, 1)
     rumors.forget(subject)
   }
@@ -78,7 +78,7 @@ test "neither queuing nor a ride visits the members that its item has had nothin
   var rumors = Rumors<Int, Int>.new(Settings {}, 1)
   for member in 0..item_count { rumors.add_member(member) }
   for member in 0..item_count {
-    _ = rumors.queue(news(0, 10), start)
+    _ = rumors.queue(numbered_news(0, 10), start)
     expect rumors.pack(member, 100, start).size == 1
     expect rumors.pack(member, 100, start).size == 0
     expect rumors.pack_overdue(now: start) is none
@@ -92,7 +92,7 @@ test "neither newer news nor a ride to a regular visits the other regulars" {
 
   // The second time round, every member is a regular.
   for version in 0..2 * item_count {
-    _ = rumors.queue(News { ..news(0, 10), version: u64(version) }, start)
+    _ = rumors.queue(News { ..numbered_news(0, 10), version: u64(version) }, start)
     expect rumors.pack(version % item_count, 100, start).size == 1
   }
 }
@@ -101,7 +101,7 @@ test "each of 10,000 items goes to 12 different members of 10,000" {
   count = 10_000
   var rumors = Rumors<Int, Int>.new(Settings {}, 1), told = List.filled(count, List<Int>())
   for member in 0..count { rumors.add_member(member) }
-  for subject in 0..count { _ = rumors.queue(news(subject, 10), start) }
+  for subject in 0..count { _ = rumors.queue(numbered_news(subject, 10), start) }
   while rumors.waiting_count() > 0 {
     for member in 0..count {
       for sent in rumors.pack(member, 100, start) { told[sent.subject].push(member) }

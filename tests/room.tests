@@ -1,19 +1,11 @@
 // Changes the room in a timer's packet while running, as a user would.
 
-import rumors { News, Packet, RoomTooSmall, Rumors, Settings, TooLarge }
+import rumors { Packet, RoomTooSmall, Rumors, Settings, TooLarge }
+import ./helpers { deadline, door, lamp, new_rumors, news, start }
 
-const start = MonotonicTime.distant_past()
-
-fn news(subject: Str, version: u64, size: Size = 100) -> News<Text> {
-  News { subject, version, payload: List.filled(size, u8.wrap(version)) }
-}
-
-// Ann is the only member, and the subjects that are queued are "0", "1" and so on.
-fn with_ann(queued: Size = 0, settings: Settings = Settings {}) -> Rumors<Text, Text> {
-  var rumors = Rumors<Text, Text>.new(settings, 1)
-  rumors.add_member("ann")
-  for subject in 0..queued { _ = rumors.queue(news("{subject}", 1), start) }
-  rumors
+// Queues items of 100 bytes, whose subjects are "0", "1" and so on.
+fn queue_items(edit rumors: Rumors<Text, Text>, item_count: Size) {
+  for subject in 0..item_count { _ = rumors.queue(news("{subject}", 1, size: 100), start) }
 }
 
 // Returns how many items are in each packet that the timers give.
@@ -24,7 +16,8 @@ fn packet_sizes(edit rumors: Rumors<Text, Text>, now: MonotonicTime) -> List<Int
 }
 
 test "the timers fill their packets by a smaller room" {
-  var rumors = with_ann(queued: 10)
+  var rumors = new_rumors(members: ["ann"])
+  queue_items(edit rumors, 10)
   expect rumors.timer_room() == 1200
   rumors.set_timer_room(300)
   expect rumors.timer_room() == 300
@@ -33,24 +26,25 @@ test "the timers fill their packets by a smaller room" {
 }
 
 test "the timers fill their packets by a larger room" {
-  var rumors = with_ann(queued: 20)
+  var rumors = new_rumors(members: ["ann"])
+  queue_items(edit rumors, 20)
   rumors.set_timer_room(each(2000, Int.max_value()))
   expect packet_sizes(edit rumors, start + 1s) == [20]
 }
 
 test "news that was too large can be queued again in a larger room" {
-  var rumors = with_ann()
-  door = news("door", 1, 1300)
-  expect rumors.queue(door, start) fails TooLarge { size: 1300, timer_room: 1200 }
+  var rumors = new_rumors(members: ["ann"])
+  large = door(1, size: 1300)
+  expect rumors.queue(large, start) fails TooLarge { size: 1300, timer_room: 1200 }
   rumors.set_timer_room(1300)
   expect rumors.waiting_count() == 0
-  expect rumors.queue(door, start) == :newer and rumors.sends_left("door") == 12
-  expect rumors.queue(news("lamp", 1, 1301), start) fails TooLarge { size: 1301, timer_room: 1300 }
+  expect rumors.queue(large, start) == :newer and rumors.sends_left("door") == 12
+  expect rumors.queue(lamp(1, size: 1301), start) fails TooLarge { size: 1301, timer_room: 1300 }
 }
 
 test "heard news that was too large is a repeat in a larger room" {
-  var rumors = with_ann()
-  (refused, next) = (news("lamp", 7, 1300), news("lamp", 8, 1300))
+  var rumors = new_rumors(members: ["ann"])
+  (refused, next) = (lamp(7, size: 1300), lamp(8, size: 1300))
   expect rumors.hear("bob", refused, start) fails TooLarge { size: 1300, timer_room: 1200 }
   rumors.set_timer_room(1500)
   expect rumors.hear("bob", refused, start) == :same and rumors.waiting_count() == 0
@@ -60,44 +54,43 @@ test "heard news that was too large is a repeat in a larger room" {
 }
 
 test "queued and heard news are judged by the new room, with their overhead" {
-  var rumors = with_ann(settings: Settings { item_overhead: 2 })
+  var rumors = new_rumors(Settings { item_overhead: 2 }, members: ["ann"])
   rumors.set_timer_room(100)
-  expect rumors.queue(news("door", 1, 99), start) fails TooLarge { size: 101, timer_room: 100 }
-  expect rumors.queue(news("door", 1, 98), start) == :newer
-  expect rumors.hear("bob", news("lamp", 1, 99), start) fails TooLarge {
-    size: 101,
-    timer_room: 100,
-  }
+  expect rumors.queue(door(1, size: 99), start) fails TooLarge { size: 101, timer_room: 100 }
+  expect rumors.queue(door(1, size: 98), start) == :newer
+  expect rumors.hear("bob", lamp(1, size: 99), start) fails TooLarge { size: 101, timer_room: 100 }
 
-  expect rumors.hear("bob", news("lamp", 2, 98), start) == :newer
+  expect rumors.hear("bob", lamp(2, size: 98), start) == :newer
 }
 
 test "a change of room moves no timer, and a ride still uses its own room" {
-  var rumors = with_ann(queued: 10)
-  deadline = rumors.next_deadline()
+  var rumors = new_rumors(members: ["ann"])
+  queue_items(edit rumors, 10)
+  due = deadline(rumors)
   rumors.set_timer_room(300)
-  expect rumors.next_deadline() == deadline
+  expect deadline(rumors) == due
   expect rumors.pack("ann", 1000, start).size == 10
 }
 
 test "a negative room is refused, but the same room and no room are not" {
-  var rumors = with_ann()
+  var rumors = new_rumors(members: ["ann"])
   expect rumors.set_timer_room(each(-1, Int.min_value())) fails RoomTooSmall { least_room: 0, .. }
   expect rumors.timer_room() == 1200
   rumors.set_timer_room(1200)
   rumors.set_timer_room(0)
-  expect rumors.queue(news("door", 1, 1), start) fails TooLarge { size: 1, timer_room: 0 }
-  expect rumors.queue(news("door", 1, 0), start) == :newer
+  expect rumors.queue(door(1, size: 1), start) fails TooLarge { size: 1, timer_room: 0 }
+  expect rumors.queue(door(1, size: 0), start) == :newer
   expect packet_sizes(edit rumors, start + 1s) == [1]
 }
 
 test "a room that a waiting item wouldn't fit is refused, with the least that would do" {
-  var rumors = with_ann(queued: 2, settings: Settings { item_overhead: 2 })
-  _ = rumors.queue(news("door", 1, 500), start)
-  _ = rumors.queue(news("lamp", 1, 400), start)
-  deadline = rumors.next_deadline()
+  var rumors = new_rumors(Settings { item_overhead: 2 }, members: ["ann"])
+  queue_items(edit rumors, 2)
+  _ = rumors.queue(door(1, size: 500), start)
+  _ = rumors.queue(lamp(1, size: 400), start)
+  due = deadline(rumors)
   expect rumors.set_timer_room(each(-1, 0, 300, 501)) fails RoomTooSmall { least_room: 502, .. }
-  expect rumors.timer_room() == 1200 and rumors.next_deadline() == deadline
+  expect rumors.timer_room() == 1200 and deadline(rumors) == due
   expect rumors.waiting_count() == 4 and rumors.sends_left("door") == 12
 
   rumors.set_timer_room(502)
@@ -107,8 +100,8 @@ test "a room that a waiting item wouldn't fit is refused, with the least that wo
 }
 
 test "an item that every member has is still in the way of a smaller room" {
-  var rumors = with_ann()
-  _ = rumors.hear("ann", news("door", 1, 500), start)
+  var rumors = new_rumors(members: ["ann"])
+  _ = rumors.hear("ann", door(1, size: 500), start)
   expect rumors.set_timer_room(300) fails RoomTooSmall { room: 300, least_room: 500 }
   rumors.forget_peer("ann")
   expect packet_sizes(edit rumors, start + 1s) == [1]
@@ -117,14 +110,14 @@ test "an item that every member has is still in the way of a smaller room" {
 type Departure = sent | replaced | suppressed | forgotten
 
 test "a smaller room is taken once the item in its way has gone" {
-  var rumors = with_ann(settings: Settings { allowed_sends: 1, quiet_after: 1 })
-  door = news("door", 1, 500)
-  _ = rumors.queue(door, start)
+  var rumors = new_rumors(Settings { allowed_sends: 1, quiet_after: 1 }, members: ["ann"])
+  large = door(1, size: 500)
+  _ = rumors.queue(large, start)
   expect rumors.set_timer_room(300) fails RoomTooSmall { .. }
   match each(Departure.all) {
     :sent => _ = rumors.pack("ann", 500, start)
-    :replaced => _ = rumors.queue(news("door", 2), start)
-    :suppressed => _ = rumors.hear("bob", door, start)
+    :replaced => _ = rumors.queue(door(2, size: 100), start)
+    :suppressed => _ = rumors.hear("bob", large, start)
     :forgotten => rumors.forget("door")
   }
 
