@@ -1,5 +1,4 @@
 import ./tests/helpers { deadline, follow_deadlines, new_rumors, news, start }
-import ./tests/model { Model }
 
 test "the defaults are those that the README gives" {
   expect Settings {} == Settings {
@@ -424,152 +423,7 @@ test "a call that comes very late sends an item once, and doesn't catch up" {
   expect rumors.pack_overdue(["ann"], late) is none
 }
 
-// Runs the same calls on the package and the model. There are few subjects, versions, peers and
-// sizes, so that calls often meet.
-type Trial { real: Rumors<Int, Int>, model: Model, now: MonotonicTime = start }
-
-fn Trial.step(edit self, edit rng: Rng, subject_count: Count) {
-  (peer, subject) = (rng.below(4), rng.below(subject_count))
-
-  // Some versions leap ahead, so that later ones fall between them and the newest that's been seen.
-  change = if rng.chance(0.2) { rng.between(2, 4) } else { rng.between(-1, 1) }
-  version = u64(max(0, Int(@real.version(subject) else 0) + change))
-  said = News { subject, version, payload: rng.bytes(rng.below(9)) }
-  match rng.below(20) {
-    0..=2 => {
-      allowed_sends: Count? = if rng.chance(0.7) { 1 + rng.below(5) } else { none }
-      answer = some(@real.queue(said, @now, allowed_sends)) catch _ { none }
-      expect answer == @model.queue(said, @now, allowed_sends else @model.usual_sends())
-    }
-    3..=9 => {
-      answer = some(@real.hear(peer, said, @now)) catch _ { none }
-      expect answer == @model.hear(peer, said, @now)
-    }
-    10 | 11 => {
-      @real.acknowledge(peer, subject, version)
-      @model.acknowledge(peer, subject, version)
-    }
-    12 => {
-      @real.forget(subject)
-      @model.forget(subject)
-    }
-    13 => {
-      @real.forget_peer(peer)
-      @model.forget_peer(peer)
-    }
-    14..=16 => {
-      room = rng.between(-1, 20)
-      expect @real.pack(peer, room, @now) == @model.pack(peer, room, @now)
-    }
-    else => @check_overdue(rng.sample([0, 1, 2, 3], rng.below(4)))
-  }
-
-  @compare(subject_count)
-  @now += rng.below(4) * 1us
-}
-
-fn Trial.change_members(edit self, edit rng: Rng) {
-  peer = rng.below(4)
-  if rng.chance(0.6) {
-    @real.add_member(peer)
-    @model.add_member(peer)
-  } else {
-    @real.remove_member(peer)
-    @model.remove_member(peer)
-  }
-}
-
-fn Trial.change_room(edit self, room: Int) {
-  is_made = @model.set_timer_room(room)
-  if is_made {
-    @real.set_timer_room(room)
-  } else {
-    expect @real.set_timer_room(room) fails RoomTooSmall { .. }
-  }
-}
-
-fn Trial.check_overdue(edit self, listed: [Int]) {
-  packet = @real.pack_overdue(listed, @now)
-  peers: List<Int> = if @model.members.is_empty() { listed } else { @model.members }
-  for entry in @model.waiting().sorted_by(entry => entry.deadline else panic("it was copied")) {
-    if entry.deadline is some(time) and time > @now { break }
-    if peers.is_empty() {
-      @model.back_off(entry.news.subject, @now)
-      continue
-    }
-
-    if peers.all(peer => @model.is_known_to_have(peer, entry.news)) {
-      @model.drop_item(entry.news.subject)
-      continue
-    }
-
-    recipient = packet?.recipient else panic("an overdue item wasn't sent")
-    expect peers.has(recipient) and @model.may_tell(recipient, entry)
-    expect packet?.news
-      == @model.pack(recipient, @model.settings.timer_room, @now, entry.news.subject)
-    return
-  }
-
-  expect packet is none
-}
-
-fn Trial.compare(edit self, subject_count: Count) {
-  expect @real.members() == @model.members
-  expect @real.timer_room() == @model.settings.timer_room
-
-  waiting = @model.waiting()
-  for subject in 0..subject_count {
-    expect @real.version(subject) == @model.entry(subject)?.news.version
-    expect @real.untold(subject) == @model.untold(subject)
-    expect @real.sends_left(subject) == waiting
-      .filter(each => each.news.subject == subject)
-      .sum(each => each.allowed_sends - each.sends)
-  }
-
-  var deadlines = List<MonotonicTime>()
-  for subject in waiting.map(each => each.news.subject) {
-    edit entry = @model.entry(subject) else panic("it's waiting")
-    item = @real.backlog.items[subject]
-    expect item.regulars == Set.of(entry.regulars) and item.timer.wait == entry.wait
-
-    time = item.timer.deadline
-    expect time >= min(entry.started + entry.wait / 2, entry.latest)
-    expect time <= min(entry.started + entry.wait, entry.latest)
-    expect entry.deadline is none or entry.deadline == time
-    entry.deadline = time
-    deadlines.push(time)
-  }
-
-  expect @real.waiting_count() == waiting.size and @real.next_deadline() == deadlines.min()
-}
-
-test "any run of calls gives what the model gives" (seed: u32) {
-  var rng = random.new(seed)
-  settings = Settings {
-    allowed_sends: 1 + rng.below(6),
-    sends_per_doubling: if rng.chance(0.5) { 1 + rng.below(4) } else { none },
-    quiet_after: 1 + rng.below(4),
-    item_overhead: u16(rng.below(3)),
-    timer_room: 6 + rng.below(12),
-    first_wait: (1 + rng.below(20)) * 1us,
-    longest_wait: (20 + rng.below(60)) * 1us,
-  }
-
-  var trial = Trial { real: Rumors.new(settings, seed), model: Model { settings } }
-  subject_count = 1 + rng.below(12)
-  has_members = each(false, true)
-  changes_room = each(false, true)
-  for _ in 0..150 {
-    if has_members and rng.chance(0.15) {
-      trial.change_members(edit rng)
-      trial.compare(subject_count)
-    }
-
-    if changes_room and rng.chance(0.15) {
-      trial.change_room(rng.between(-1, 20))
-      trial.compare(subject_count)
-    }
-
-    trial.step(edit rng, subject_count)
-  }
+// No call shows an item's timer or its regulars, which tests/model.tests compares with the model's.
+pub fn peek_item(rumors: Rumors<Int, Int>, subject: Int) -> read Item<Int> {
+  rumors.backlog.items[subject]
 }
