@@ -1,4 +1,4 @@
-import ./tests/helpers { deadline, follow_deadlines, new_rumors, news, start }
+import ./tests/helpers { deadline, door, follow_deadlines, lamp, new_rumors, news, start }
 
 test "the defaults are those that the README gives" {
   expect Settings {} == Settings {
@@ -252,6 +252,18 @@ test "items that share a timer's packet all back off" {
   }
 }
 
+test "a timer's own item leads its packet, though a ride would put the least sent first" {
+  var rumors = new_rumors(members: ["ann"], seed: each(0..20))
+  _ = rumors.queue(door(1), start)
+  expect rumors.pack("ann", 100, start) == [door(1)]
+  _ = rumors.queue(lamp(1), start + 2s)
+
+  var with_ride = copy rumors
+  expect with_ride.pack("ann", 100, start + 2s) == [lamp(1), door(1)]
+  expect rumors.pack_overdue(now: start + 2s)?.news == [door(1), lamp(1)]
+  expect rumors.sends_left("door") == 10 and rumors.sends_left("lamp") == 11
+}
+
 test "a timer's packet stays within timer_room, and larger news is refused" {
   var rumors = new_rumors(Settings { timer_room: 24, item_overhead: 2 })
   for subject in ["a", "b", "c"] { _ = rumors.queue(news(subject, 1), start) }
@@ -266,45 +278,58 @@ test "a timer's packet stays within timer_room, and larger news is refused" {
 
 test "newer news that's heard but too large stops the older, and counts as seen" {
   var rumors = new_rumors()
-  _ = rumors.queue(news("door", 1), start)
-  large = news("door", 3, size: 1300)
+  _ = rumors.queue(door(1), start)
+  large = door(3, size: 1300)
   expect rumors.hear("ann", large, start) fails TooLarge { size: 1300, timer_room: 1200 }
   expect rumors.pack("ann", 100, start) == []
   expect rumors.version("door") == 3
   expect rumors.waiting_count() == 0 and rumors.next_deadline() is none
 
-  expect rumors.hear("bob", news("door", 2), start) == :older
-  expect rumors.hear("bob", news("door", 2, size: 1300), start) == :older
+  expect rumors.hear("bob", door(2), start) == :older
+  expect rumors.hear("bob", door(2, size: 1300), start) == :older
   expect rumors.hear("bob", large, start) == :same
-  expect rumors.hear("bob", news("door", 3), start) == :same
-  expect rumors.queue(news("door", 3), start) == :same
+  expect rumors.hear("bob", door(3), start) == :same
+  expect rumors.queue(door(3), start) == :same
   expect rumors.waiting_count() == 0
 
-  expect rumors.hear("bob", news("door", 4), start) == :newer and rumors.sends_left("door") == 12
+  expect rumors.hear("bob", door(4), start) == :newer and rumors.sends_left("door") == 12
 }
 
 test "our own news that's too large can be shortened and queued again" {
   var rumors = new_rumors()
-  _ = rumors.queue(news("door", 1), start)
-  expect rumors.queue(news("door", 3, size: 1201), start) fails TooLarge { .. }
+  _ = rumors.queue(door(1), start)
+  expect rumors.queue(door(3, size: 1201), start) fails TooLarge { .. }
   expect rumors.version("door") == 1 and rumors.sends_left("door") == 12
-  expect rumors.queue(news("door", 3, size: 1200), start) == :newer
+  expect rumors.queue(door(3, size: 1200), start) == :newer
+}
+
+test "older or repeated news changes nothing, and isn't refused even if it's too large" {
+  var rumors = new_rumors(members: ["ann", "bob"], seed: each(0..20))
+  _ = rumors.queue(door(2), start)
+  expect rumors.pack("ann", 100, start) == [door(2)]
+  due = deadline(rumors)
+
+  expect rumors.hear("bob", door(1), start) == :older
+  expect rumors.queue(door(1, size: 1300), start) == :older
+  expect rumors.queue(door(2, size: 1300), start) == :same
+  expect rumors.sends_left("door") == 11 and deadline(rumors) == due
+  expect rumors.untold("door") == ["bob"]
 }
 
 test "an acknowledgment of a later version outlasts news that's too large" {
   var rumors = new_rumors()
   rumors.acknowledge("bob", "door", 4)
-  expect rumors.hear("ann", news("door", 3, size: 1201), start) fails TooLarge { .. }
+  expect rumors.hear("ann", door(3, size: 1201), start) fails TooLarge { .. }
   expect rumors.version("door") == 3
-  expect rumors.queue(news("door", 4), start) == :newer
+  expect rumors.queue(door(4), start) == :newer
   expect rumors.pack("bob", 100, start) == []
-  expect rumors.pack("ann", 100, start) == [news("door", 4)]
+  expect rumors.pack("ann", 100, start) == [door(4)]
 }
 
 test "an early acknowledgment is dropped when its news arrives, even if that's too large" {
   var rumors = new_rumors()
   rumors.acknowledge("bob", "door", 3)
-  _ = rumors.hear("ann", news("door", 3, size: each(10, 1201)), start) catch _ {}
+  _ = rumors.hear("ann", door(3, size: each(10, 1201)), start) catch _ {}
   expect rumors.ahead == Ahead.new()
 }
 
@@ -337,21 +362,21 @@ test "a timer picks evenly in a large group" {
 
 test "an overdue item that every peer has retires, and keeps its version" {
   var rumors = new_rumors()
-  _ = rumors.hear("ann", news("lamp", 7), start)
+  _ = rumors.hear("ann", lamp(7), start)
   expect rumors.pack_overdue(["ann"], start + 1s) is none
   expect rumors.waiting_count() == 0 and rumors.next_deadline() is none
   expect rumors.version("lamp") == 7
-  expect rumors.hear("bob", news("lamp", 7), start + 1s) == :same
+  expect rumors.hear("bob", lamp(7), start + 1s) == :same
   expect rumors.pack("cy", 100, start + 1s) == []
 }
 
 test "before its timer runs out, or with no peers, an item keeps its sends for a newcomer" {
   var rumors = new_rumors()
-  _ = rumors.hear("ann", news("lamp", 7), start)
+  _ = rumors.hear("ann", lamp(7), start)
   expect rumors.pack_overdue(["ann"], start + 400ms) is none and rumors.sends_left("lamp") == 12
   expect rumors.pack_overdue([], start + 1s) is none and rumors.sends_left("lamp") == 12
   expect start + 2s <= deadline(rumors) <= start + 3s
-  expect rumors.pack("bob", 100, start + 1s) == [news("lamp", 7)]
+  expect rumors.pack("bob", 100, start + 1s) == [lamp(7)]
   expect rumors.sends_left("lamp") == 11
   expect rumors.pack_overdue(["ann", "bob"], start + 5s)?.recipient == "bob"
 }
@@ -373,28 +398,28 @@ test "of two overdue items, the one that every peer has retires, and the other i
 
 test "an item doesn't retire for a peer that had it and has been forgotten" {
   var rumors = new_rumors()
-  _ = rumors.queue(news("door", 1), start)
+  _ = rumors.queue(door(1), start)
   rumors.acknowledge("ann", "door", 1)
   rumors.forget_peer("ann")
-  to_ann = Packet<Text, Text> { recipient: "ann", news: [news("door", 1)] }
+  to_ann = Packet<Text, Text> { recipient: "ann", news: [door(1)] }
   expect follow_deadlines(edit rumors, ["ann"]).map(sent => sent.packet) == List.filled(12, to_ann)
   expect rumors.waiting_count() == 0
 }
 
 test "the README's example ends with Ann as its only peer" {
   var rumors = new_rumors(Settings { allowed_sends: 2 }, seed: each(0..20))
-  door = News<Text> { subject: "door", version: 2, payload: "door 2 open".bytes }
-  _ = rumors.queue(door, start)
+  open = News<Text> { subject: "door", version: 2, payload: "door 2 open".bytes }
+  _ = rumors.queue(open, start)
   _ = rumors.hear("ann", News { subject: "lamp", version: 7, payload: "lamp 7 lit".bytes }, start)
-  expect rumors.pack("ann", 100, start) == [door]
+  expect rumors.pack("ann", 100, start) == [open]
   expect follow_deadlines(edit rumors, ["ann"]).map(sent => sent.packet)
-    == [Packet<Text, Text> { recipient: "ann", news: [door] }]
+    == [Packet<Text, Text> { recipient: "ann", news: [open] }]
 }
 
 test "a small group that acknowledges its packets hears the news, and goes quiet" {
   ids = List.filled_by(each(2, 5, 10, 15), id => id)
   var members = ids.map(id => Rumors<Text, Int>.new(Settings {}, id))
-  _ = members[0].queue(news("door", 1), start)
+  _ = members[0].queue(door(1), start)
   while members.filter_map(member => member.next_deadline()).min() is some(now) {
     expect now < start + 10m
     for id in ids {

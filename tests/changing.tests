@@ -1,7 +1,7 @@
 // Tries a subject that keeps changing, as a user would.
 
 import random
-import rumors { Packet, Rumors }
+import rumors { Packet, Rumors, Settings, TooLarge }
 import ./helpers { deadline, door, follow_deadlines, lamp, new_rumors, start }
 
 test "newer news takes the earlier of the old deadline and its own, and starts its wait afresh" {
@@ -73,11 +73,17 @@ test "a subject that changes every 400 ms keeps being sent, whether it's queued 
   expect due >= start + 1h
 }
 
-// Door 1 has ridden to Ann, and door 2 has replaced it at 1 s.
-fn with_ann_as_regular(members: [Text], seed: Int) -> Rumors<Text, Text> {
+// Door 1 has ridden to Ann.
+fn after_ride_to_ann(members: [Text], seed: Int) -> Rumors<Text, Text> {
   var rumors = new_rumors(members: members, seed: seed)
   _ = rumors.queue(door(1), start)
   expect rumors.pack("ann", 100, start) == [door(1)]
+  rumors
+}
+
+// Door 2 has then replaced it at 1 s.
+fn with_ann_as_regular(members: [Text], seed: Int) -> Rumors<Text, Text> {
+  var rumors = after_ride_to_ann(members, seed)
   _ = rumors.queue(door(2), start + 1s)
   rumors
 }
@@ -124,6 +130,41 @@ test "a member stays a regular through versions that it isn't sent" {
   _ = rumors.hear("dee", door(3), start + 1s)
   first = deadline(rumors)
   expect rumors.pack("ann", 100, start + 1s) == [door(3)] and deadline(rumors) == first
+}
+
+test "a retired item passes on no deadline and no regulars" {
+  settings = Settings { allowed_sends: 2 }
+  var rumors = new_rumors(settings, members: ["ann", "bob", "cy"], seed: each(0..20))
+  _ = rumors.queue(door(1), start)
+  for member in ["ann", "bob"] { expect rumors.pack(member, 100, start) == [door(1)] }
+  expect rumors.waiting_count() == 0
+
+  _ = rumors.queue(door(2), start + 5s)
+  expect 5.5s <= deadline(rumors) - start <= 6s
+  expect rumors.pack("ann", 100, start + 5s) == [door(2)]
+  expect 6s <= deadline(rumors) - start <= 7s
+}
+
+test "heard news that's too large drops the old item's deadline and regulars" {
+  var rumors = after_ride_to_ann(["ann", "bob"], each(0..20))
+  expect rumors.hear("bob", door(2, size: 1300), start + 5s) fails TooLarge { .. }
+
+  _ = rumors.queue(door(3), start + 5s)
+  expect 5.5s <= deadline(rumors) - start <= 6s
+  expect rumors.pack("ann", 100, start + 5s) == [door(3)]
+  expect 6s <= deadline(rumors) - start <= 7s
+}
+
+test "an item still passes on its deadline and regulars after our own news is refused" {
+  var rumors = after_ride_to_ann(["ann", "bob"], each(0..20))
+  first = deadline(rumors)
+  expect rumors.queue(door(2, size: 1300), start + 5s) fails TooLarge { .. }
+
+  _ = rumors.queue(door(3), start + 5s)
+  expect deadline(rumors) == first and 1s <= first - start <= 2s
+  expect rumors.pack("ann", 100, start + 5s) == [door(3)] and deadline(rumors) == first
+  expect rumors.pack_overdue(now: start + 5s)
+    == Packet<Text, Text> { recipient: "bob", news: [door(3)] }
 }
 
 test "an item loses its regulars when its own timer sends it" {

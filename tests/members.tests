@@ -30,6 +30,19 @@ test "peers that aren't members still suppress an item" {
   expect rumors.waiting_count() == 0
 }
 
+test "a removed member still helps to suppress what it said, but only once" {
+  var rumors = new_rumors(Settings { quiet_after: 2 }, members: ["ann", "bob", "cy"])
+  _ = rumors.hear("ann", door(1), start)
+  rumors.remove_member("ann")
+  var rejoined = copy rumors
+
+  _ = rumors.hear("bob", door(1), start)
+  expect rumors.waiting_count() == 0
+
+  rejoined.add_member("ann")
+  expect rejoined.hear("ann", door(1), start) == :same and rejoined.sends_left("door") == 12
+}
+
 test "removing a member forgets what it has, even ahead of us" {
   var rumors = new_rumors(members: ["ann"])
   _ = rumors.hear("ann", lamp(7), start)
