@@ -1,28 +1,28 @@
 // The items that are waiting, indexed by which gets the next ride, and whose timer is next.
 
 import sorted { SortedMap }
-import ./item { Item, Rank, Turn, first_to_fit }
+import ./item { Item, Rank, DeadlineKey, first_to_fit }
 import ./unreachable { unreachable }
 
 // To change an item's rank or timer, remove it and put it back, which keeps the indexes in step.
 pub type Backlog<Subject: Key + Copy + Owned, Peer: Key + Copy + Owned> {
   pub readonly items: Map<Subject, Item<Peer>>,
   by_rank: SortedMap<Rank, Subject>,
-  by_turn: SortedMap<Turn, Subject>,
+  by_deadline: SortedMap<DeadlineKey, Subject>,
 }
   // Each index has every item, under its own key, and nothing else.
-  claim @by_rank.is_valid() and @by_turn.is_valid()
+  claim @by_rank.is_valid() and @by_deadline.is_valid()
   claim every subject, item in @items { @by_rank.get(item.rank()) == subject }
-  claim every subject, item in @items { @by_turn.get(item.turn()) == subject }
+  claim every subject, item in @items { @by_deadline.get(item.deadline_key()) == subject }
   claim every entry in @by_rank.entries() {
     @items.get(entry.value) is some(item) and item.rank() == entry.key
   }
-  claim every entry in @by_turn.entries() {
-    @items.get(entry.value) is some(item) and item.turn() == entry.key
+  claim every entry in @by_deadline.entries() {
+    @items.get(entry.value) is some(item) and item.deadline_key() == entry.key
   }
 
 pub fn Backlog.new() -> Backlog<Subject, Peer> {
-  Backlog { items: Map(), by_rank: SortedMap.new(), by_turn: SortedMap.new() }
+  Backlog { items: Map(), by_rank: SortedMap.new(), by_deadline: SortedMap.new() }
 }
 
 // Adds an item, in place of any other about the same subject.
@@ -39,7 +39,10 @@ pub fn Backlog.put(edit self, subject: Subject, take item: Item<Peer>) {
 
   _ = @remove(subject)
   if @by_rank.put(item.rank(), subject) is not none { unreachable("no two items share a rank") }
-  if @by_turn.put(item.turn(), subject) is not none { unreachable("no two items share a turn") }
+  if @by_deadline.put(item.deadline_key(), subject) is not none {
+    unreachable("no two items share a deadline key")
+  }
+
   @items[subject] = item
 }
 
@@ -57,29 +60,29 @@ pub fn Backlog.remove(edit self, subject: Subject) -> Item<Peer>? {
 
   item = try @items.swap_remove(subject)
   _ = @by_rank.remove(item.rank())
-  _ = @by_turn.remove(item.turn())
+  _ = @by_deadline.remove(item.deadline_key())
   item
 }
 
 // Returns an item that the caller knows to be waiting.
-pub inline fn Backlog.item(self, subject: Subject) -> read Item<Peer> {
+pub inline fn Backlog.must_get(self, subject: Subject) -> read Item<Peer> {
   @items.get(subject) else unreachable("the item is waiting")
 }
 
 // Removes an item that the caller knows to be waiting.
-pub inline fn Backlog.take_out(edit self, subject: Subject) -> Item<Peer> {
+pub inline fn Backlog.must_remove(edit self, subject: Subject) -> Item<Peer> {
   @remove(subject) else unreachable("the item is waiting")
 }
 
 // Returns the subject whose timer runs out first.
-pub fn Backlog.next_turn(self) -> Subject? {
+pub fn Backlog.first_due(self) -> Subject? {
   claim (result is none) == @items.is_empty()
   claim if result is some(subject) {
     @items.get(subject) is some(first)
       and every _, item in @items { first.timer.deadline <= item.timer.deadline }
   }
 
-  @by_turn.first()?.value
+  @by_deadline.first()?.value
 }
 
 // Returns the room that the largest item takes, or 0 if there are none. It visits every item.
@@ -121,7 +124,7 @@ pub fn Backlog.choose(self, recipient: Peer, group: Set<Peer>, room: Int) -> Lis
   claim every subject, item in @items {
     result.has(subject)
       or not item.may_go_to(recipient, group)
-      or @size_ahead_of(item, result) + item.size > room
+      or @size_in_front_of(item, result) + item.size > room
   }
 
   if not group.is_empty() and not group.has(recipient) { return [] }
@@ -151,11 +154,11 @@ pub fn Backlog.choose(self, recipient: Peer, group: Set<Peer>, room: Int) -> Lis
     invariant every subject, item in @items {
       chosen.has(subject)
         or not item.may_go_to(recipient, group)
-        or @size_ahead_of(item, chosen) + item.size > room
+        or @size_in_front_of(item, chosen) + item.size > room
         or any left in rest.entries() { left.key == item.rank() }
     }
 
-    item = @item(entry.value)
+    item = @must_get(entry.value)
     if item.size > room_left {
       // Skipping all that are too large keeps a nearly full packet from visiting every item.
       spec unvisited = rest.entries().size
@@ -177,7 +180,7 @@ pub spec fn Backlog.overdue_count(self, now: MonotonicTime) -> Int {
 pub spec fn Backlog.size_of(self, subject: Subject) -> Int { @items.get(subject)?.size else 0 }
 
 // The room that's taken by those of the chosen items that go before this one.
-pub spec fn Backlog.size_ahead_of(self, item: Item<Peer>, chosen: [Subject]) -> Int {
+pub spec fn Backlog.size_in_front_of(self, item: Item<Peer>, chosen: [Subject]) -> Int {
   chosen.sum(subject => if @items.get(subject) is some(other) and other.goes_before(item) {
     other.size
   } else {
@@ -186,7 +189,7 @@ pub spec fn Backlog.size_ahead_of(self, item: Item<Peer>, chosen: [Subject]) -> 
 }
 
 // That room depends only on the chosen items, and not on their timers.
-pub proof fn Backlog.same_size_ahead(self, other: Backlog<Subject, Peer>, chosen: [Subject]) {
+pub proof fn Backlog.same_size_in_front(self, other: Backlog<Subject, Peer>, chosen: [Subject]) {
   require every subject in chosen {
     @items.get(subject) is some(one)
       and other.items.get(subject) is some(same)
@@ -194,6 +197,6 @@ pub proof fn Backlog.same_size_ahead(self, other: Backlog<Subject, Peer>, chosen
   }
 
   claim every item: Item<Peer> {
-    @size_ahead_of(item, chosen) == other.size_ahead_of(item, chosen)
+    @size_in_front_of(item, chosen) == other.size_in_front_of(item, chosen)
   }
 }

@@ -10,11 +10,11 @@ pub type Sends = Int where it >= 0
 // have said it, its size negated, and its serial number.
 pub type Rank = (Int, Int, Int, Int)
 
-// Puts items in the order that their timers run out. A turn is a deadline and a serial number.
-pub type Turn = (MonotonicTime, Int)
+// Puts items in the order that their timers run out. It's a deadline and a serial number.
+pub type DeadlineKey = (MonotonicTime, Int)
 
 pub data Item<Peer: Key + Copy + Owned> {
-  // Numbers the items in the order that they came, so no two have the same rank or turn.
+  // Numbers the items in the order that they came, so no two have the same rank or deadline key.
   serial: Size,
   version: u64,
   payload: List<u8>,
@@ -62,9 +62,9 @@ pub fn Item.take_over(edit self, take replaced: Item<Peer>) {
   for member, _ in replaced.counts { @regulars.add(member) }
 }
 
-pub fn Item.count_send(edit self, recipient: Peer, group: Set<Peer>) {
+pub fn Item.record_send(edit self, recipient: Peer, group: Set<Peer>) {
   claim identical(self, Item { ..old self, sends: @sends, counts: @counts })
-  claim @sends == old @sends + 1 and @is_tallied(old self, recipient, group)
+  claim @sends == old @sends + 1 and @raised_count(old self, recipient, group)
   claim if (old self).tracks_only(group) { @tracks_only(group) }
 
   @sends = one_more(@sends)
@@ -76,7 +76,7 @@ fn one_more(sends: Sends) -> Count {
   sends + 1
 }
 
-// Says whether the ride that has just been counted leaves the timer alone.
+// Says whether the ride that has just been recorded leaves the timer alone.
 pub fn Item.keeps_timer(self, recipient: Peer, group: Set<Peer>) -> Bool {
   // The search ends at the first untold member, so its time doesn't grow with the group.
   @regulars.has(recipient) and group.any(member => @is_untold(member))
@@ -121,7 +121,7 @@ pub spec fn Item.may_go_to(self, recipient: Peer, group: Set<Peer>) -> Bool {
 }
 
 // The recipient's count has gone up by one if it's a member, and no other count has changed.
-pub spec fn Item.is_tallied(self, was: Item<Peer>, recipient: Peer, group: Set<Peer>) -> Bool {
+pub spec fn Item.raised_count(self, was: Item<Peer>, recipient: Peer, group: Set<Peer>) -> Bool {
   every peer: Peer {
     @count(peer) == was.count(peer) + (if peer == recipient and group.has(peer) { 1 } else { 0 })
   }
@@ -151,7 +151,7 @@ pub spec fn Item.goes_before(self, other: Item<Peer>) -> Bool {
   @serial < other.serial
 }
 
-pub fn Item.turn(self) -> Turn { (@timer.deadline, @serial) }
+pub fn Item.deadline_key(self) -> DeadlineKey { (@timer.deadline, @serial) }
 
 // Returns the lowest rank of an item that has been repeated just as often, and fits in this room.
 pub fn first_to_fit(rank: Rank, room: Size) -> Rank { (rank.0, rank.1, -room, 0) }

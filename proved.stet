@@ -17,7 +17,7 @@ pub type Call =
 
 // Makes the calls, and returns how many packets carried news about a subject. It leaves out calls
 // that could replace, suppress or forget that news.
-pub fn count_sends(
+pub fn total_sends(
   edit rumors: Rumors<Text, Text>,
   subject: Text,
   calls: [(MonotonicTime, Call)],
@@ -187,7 +187,7 @@ pub fn spreads_stale_news(
 // Makes the calls, and returns how many more packets carried a subject's item to a busy peer than
 // to a quiet member that was untold. It leaves out calls that could replace the item, that say the
 // quiet one has it, or that forget or remove either of the two. Other members may come and go.
-pub fn lead_of_busy_peer(
+pub fn extra_sends_to_busy_peer(
   edit rumors: Rumors<Text, Text>,
   subject: Text,
   busy: Text,

@@ -11,6 +11,7 @@ import ./item { Item }
 import ./timer { Timer }
 import ./unreachable { unreachable }
 
+// Any number from 1 up. Elsewhere a count is how often an item has been sent to one member.
 pub type Count = item.Count
 pub type Wait = timer.Wait
 pub type SendsPerDoubling = Int where 1 <= it <= 100
@@ -30,8 +31,8 @@ pub data Settings {
   // The room for news in a packet that a timer sends. News that needs more is refused, since it
   // might never be sent. set_timer_room changes it later.
   timer_room: Room = 1200,
-  // How long a new item waits for a ride, at most. That doubles each time the item is sent or its
-  // timer runs out, up to longest_wait.
+  // How long a new item waits for a ride, at most. That doubles, up to longest_wait, each time its
+  // timer runs out or it has a ride, except for a ride to a regular that leaves a member untold.
   first_wait: Wait = 1s,
   longest_wait: Wait = 30s,
 } where first_wait <= longest_wait
@@ -339,11 +340,11 @@ pub fn Rumors.hear(
     fail refusal
   }
 
-  if freshness != :older { @count_speaker(peer, subject) }
+  if freshness != :older { @add_speaker(peer, subject) }
   freshness
 }
 
-fn Rumors.count_speaker(edit self, peer: Peer, subject: Subject) {
+fn Rumors.add_speaker(edit self, peer: Peer, subject: Subject) {
   claim unreachable never called
   claim @changed_only(subject, old self) and identical(@versions, old @versions)
   claim (@item(subject) is not none)
@@ -453,7 +454,7 @@ pub fn Rumors.untold(self, subject: Subject) -> List<Peer> {
   @members().filter(member => item.is_untold(member))
 }
 
-// Returns the news to attach to a packet that has this many bytes to spare, and counts it as sent.
+// Returns the news to attach to a packet that has this many bytes to spare, and records the sends.
 // The least repeated items go first. One that doesn't fit, or that the recipient is known to have,
 // is passed over for others. So is one that another member may lack and has been sent less often.
 // While there are members, a packet to anyone else is empty. A ride backs its item's timer off,
@@ -467,9 +468,9 @@ pub fn Rumors.pack(
   claim terminates
   claim (old self).size_of_all(result) <= max(room, 0)
   claim (old self).may_send(result, recipient)
-  claim @counted(result, old self)
+  claim @spent_sends(result, old self)
   claim @timed_rides(result, recipient, old self, now)
-  claim @tallied(result, recipient, old self)
+  claim @raised_counts(result, recipient, old self)
   claim (old self).is_in_order(result)
   claim (old self).favors_least_repeated(result, recipient, room)
   claim @overdue_count(now) <= (old self).overdue_count(now)
@@ -482,9 +483,9 @@ pub fn Rumors.pack(
     invariant before.size_of_all(packed) == chosen[..at].sum(each => before.backlog.size_of(each))
     invariant every i in at..chosen.size { identical(@item(chosen[i]), before.item(chosen[i])) }
     invariant before.may_send(packed, recipient)
-    invariant @counted(packed, before)
+    invariant @spent_sends(packed, before)
     invariant @timed_rides(packed, recipient, before, now)
-    invariant @tallied(packed, recipient, before)
+    invariant @raised_counts(packed, recipient, before)
     invariant @overdue_count(now) <= before.overdue_count(now)
 
     spec earlier = self
@@ -540,10 +541,10 @@ pub fn Rumors.next_deadline(self) -> MonotonicTime? {
       and every _, item in @backlog.items { time <= item.timer.deadline }
   }
 
-  @backlog.item(try @backlog.next_turn()).timer.deadline
+  @backlog.must_get(try @backlog.first_due()).timer.deadline
 }
 
-// Returns a packet for the item whose timer ran out first, and counts it as sent. Call it until it
+// Returns a packet for the item whose timer ran out first, and records the sends. Call it until it
 // returns none. The recipient is chosen at random from the members that may lack the item and have
 // been sent it least, and other news rides along. An overdue item that they all have retires.
 //
@@ -562,13 +563,13 @@ pub fn Rumors.pack_overdue(
   }
 
   claim if result is some(packet) {
-    @counted_or_retired(packet.news, old self, peers, now)
+    @spent_sends_or_retired(packet.news, old self, peers, now)
   } else {
-    @counted_or_retired([], old self, peers, now)
+    @spent_sends_or_retired([], old self, peers, now)
   }
 
   claim if result is some(packet) {
-    @tallied(packet.news, packet.recipient, old self)
+    @raised_counts(packet.news, packet.recipient, old self)
   } else {
     @has_same_counts(old self)
   }
@@ -632,7 +633,7 @@ pub fn Rumors.pack_overdue(
   spec before = self
   loop {
     decreases @overdue_count(now)
-    invariant @counted_or_retired([], before, peers, now)
+    invariant @spent_sends_or_retired([], before, peers, now)
     invariant @has_same_counts(before)
     invariant @overdue_count(now) <= before.overdue_count(now)
     invariant every subject, item in @backlog.items {
@@ -648,8 +649,8 @@ pub fn Rumors.pack_overdue(
         or before.is_known_to_all(was, peers)
     }
 
-    subject = try @backlog.next_turn()
-    item = @backlog.item(subject)
+    subject = try @backlog.first_due()
+    item = @backlog.must_get(subject)
     if not item.timer.has_run_out(now) { return none }
     prove before.item(subject) is some(first) and first.timer == item.timer
     if @rng.choice(@candidates(item, peers)) is some(recipient) {
@@ -698,7 +699,7 @@ fn Rumors.pack_with_lead(
     (old self).may_send(result, recipient)
   }
 
-  claim @counted(result, old self)
+  claim @spent_sends(result, old self)
   claim every other, item in @backlog.items {
     (old self).item(other) is some(was)
       and if other == subject {
@@ -710,7 +711,7 @@ fn Rumors.pack_with_lead(
       }
   }
 
-  claim @tallied(result, recipient, old self)
+  claim @raised_counts(result, recipient, old self)
   claim (old self).fills_behind_lead(result, recipient)
   claim if (old @backlog).items[subject].timer.has_run_out(now) {
     @overdue_count(now) < (old self).overdue_count(now)
@@ -739,10 +740,10 @@ fn Rumors.pack_with_lead(
     other == subject or (before_lead.item(other) is some(same) and identical(item, same))
   }
 
-  prove @changed_only_sends(before)
+  prove @changed_only_by_packing(before)
   prove @sends_left(subject) == before.sends_left(subject) - 1
   prove if @item(subject) is some(item) {
-    item.is_tallied(before.backlog.items[subject], recipient, before.group)
+    item.raised_count(before.backlog.items[subject], recipient, before.group)
   }
 
   packed
@@ -759,35 +760,47 @@ fn Rumors.pack_behind(
   claim identical(@item(subject), (old self).item(subject))
   claim every news in result { news.subject != subject }
   claim (old self).may_send(result, recipient) and (old self).is_in_order(result)
-  claim @counted(result, old self)
+  claim @spent_sends(result, old self)
   claim @timed_rides(result, recipient, old self, now)
-  claim @tallied(result, recipient, old self)
+  claim @raised_counts(result, recipient, old self)
   claim @overdue_count(now) <= (old self).overdue_count(now)
   claim (old self).item(subject) is some(first)
     and (old self).size_of_all(result) <= @settings.timer_room - first.size
     and every other, item in old @backlog.items {
       other == subject
-        or (old self).gets_its_turn(other, item, result, recipient, @timer_room() - first.size)
+        or (old self).is_packed_if_it_fits(
+          other,
+          item,
+          result,
+          recipient,
+          @timer_room() - first.size,
+        )
     }
 
   // The lead stays out of the backlog for now, so that it can't also ride along with itself.
   spec before = self
-  lead = @backlog.take_out(subject)
+  lead = @backlog.must_remove(subject)
   spec without_lead = self
   riders = @pack(recipient, @settings.timer_room - lead.size, now)
 
   // What pack claims of the riders also holds of the backlog that had the lead in it.
-  proof without_lead.backlog.same_size_ahead(before.backlog, riders.map(news => news.subject))
+  proof without_lead.backlog.same_size_in_front(before.backlog, riders.map(news => news.subject))
   prove before.is_in_order(riders)
   prove every other, item in before.backlog.items {
     other == subject
-      or before.gets_its_turn(other, item, riders, recipient, @settings.timer_room - lead.size)
+      or before.is_packed_if_it_fits(
+        other,
+        item,
+        riders,
+        recipient,
+        @settings.timer_room - lead.size,
+      )
   }
 
   prove every other, _ in @backlog.items { other != subject and before.backlog.items.has(other) }
   prove @timed_rides(riders, recipient, before, now)
-  prove @tallied(riders, recipient, before)
-  prove @changed_only_sends(before)
+  prove @raised_counts(riders, recipient, before)
+  prove @changed_only_by_packing(before)
 
   prove may_wait(lead, @settings) and lead.tracks_only(@group)
   prove every _, item in @backlog.items { item.serial != lead.serial }
@@ -801,7 +814,9 @@ fn Rumors.pack_behind(
 // Starts an item's timer again without sending it.
 fn Rumors.put_off(edit self, subject: Subject, now: MonotonicTime) {
   claim if (old @backlog).items.has(subject) { unreachable never called }
-  claim @counted([], old self) and @has_same_counts(old self) and @changed_only(subject, old self)
+  claim @spent_sends([], old self)
+    and @has_same_counts(old self)
+    and @changed_only(subject, old self)
   claim @item(subject) is some(item)
     and item.timer.is_backed_off((old @backlog).items[subject].timer, @settings.longest_wait, now)
     and not item.timer.has_run_out(now)
@@ -810,7 +825,7 @@ fn Rumors.put_off(edit self, subject: Subject, now: MonotonicTime) {
     @overdue_count(now) < (old self).overdue_count(now)
   }
 
-  var item = @backlog.take_out(subject)
+  var item = @backlog.must_remove(subject)
   item.timer.back_off(@settings.longest_wait, now, edit @rng)
   prove may_wait(item, @settings) and item.tracks_only(@group)
   @backlog.put(subject, item)
@@ -820,7 +835,7 @@ fn Rumors.put_off(edit self, subject: Subject, now: MonotonicTime) {
 fn Rumors.retire(edit self, subject: Subject) {
   claim @item(subject) is none
     and @changed_only(subject, old self)
-    and @changed_only_sends(old self)
+    and @changed_only_by_packing(old self)
   claim every now: MonotonicTime {
     if (old self).item(subject) is some(item) and item.timer.has_run_out(now) {
       @overdue_count(now) < (old self).overdue_count(now)
@@ -833,7 +848,7 @@ fn Rumors.retire(edit self, subject: Subject) {
 // Going in another item's timer packet is a ride.
 type Occasion = ride | own_timer
 
-// Counts one send of a waiting item, and retires it if that was its last.
+// Spends one send of a waiting item, and retires it if that was its last.
 fn Rumors.send(
   edit self,
   subject: Subject,
@@ -853,7 +868,7 @@ fn Rumors.send(
         regulars: back.regulars,
         timer: back.timer,
       })
-      and back.is_tallied(was, recipient, @group)
+      and back.raised_count(was, recipient, @group)
       and match occasion {
         :ride => @has_ridden(back, was, recipient, now)
         :own_timer => @has_led(back, was, now)
@@ -866,9 +881,9 @@ fn Rumors.send(
 
   claim @overdue_count(now) <= (old self).overdue_count(now)
 
-  var item = @backlog.take_out(subject)
+  var item = @backlog.must_remove(subject)
   news = News { subject, version: item.version, payload: item.payload }
-  item.count_send(recipient, @group)
+  item.record_send(recipient, @group)
   if item.is_finished() { return news }
 
   if occasion is :own_timer { item.regulars = Set() }
@@ -1049,25 +1064,26 @@ spec fn Rumors.may_send(self, packet: [News<Subject>], recipient: Peer) -> Bool 
 
 // Each item in the packet has one send fewer than before, and every other has just as many. Apart
 // from that, only timers, regulars and members' counts have changed.
-spec fn Rumors.counted(self, packet: [News<Subject>], before: Rumors<Subject, Peer>) -> Bool {
-  @changed_only_sends(before) and every subject: Subject { @is_counted(subject, packet, before) }
+spec fn Rumors.spent_sends(self, packet: [News<Subject>], before: Rumors<Subject, Peer>) -> Bool {
+  @changed_only_by_packing(before)
+    and every subject: Subject { @spent_send_if_packed(subject, packet, before) }
 }
 
 // The same, except that an overdue item which all the peers have may have retired.
-spec fn Rumors.counted_or_retired(
+spec fn Rumors.spent_sends_or_retired(
   self,
   packet: [News<Subject>],
   before: Rumors<Subject, Peer>,
   peers: [Peer],
   now: MonotonicTime,
 ) -> Bool {
-  @changed_only_sends(before) and every subject: Subject {
-    @is_counted(subject, packet, before)
+  @changed_only_by_packing(before) and every subject: Subject {
+    @spent_send_if_packed(subject, packet, before)
       or (before.is_needless(subject, peers, now) and @item(subject) is none)
   }
 }
 
-spec fn Rumors.is_counted(
+spec fn Rumors.spent_send_if_packed(
   self,
   subject: Subject,
   packet: [News<Subject>],
@@ -1080,7 +1096,7 @@ spec fn Rumors.is_counted(
 
 // Items may have been sent or have retired, and their timers and regulars may have changed. Nothing
 // else has.
-spec fn Rumors.changed_only_sends(self, before: Rumors<Subject, Peer>) -> Bool {
+spec fn Rumors.changed_only_by_packing(self, before: Rumors<Subject, Peer>) -> Bool {
   @settings == before.settings
     and identical(@versions, before.versions)
     and identical(@group, before.group)
@@ -1099,7 +1115,7 @@ spec fn Rumors.changed_only_sends(self, before: Rumors<Subject, Peer>) -> Bool {
 }
 
 // Each item in the packet has added it to the recipient's count, and no other count has changed.
-spec fn Rumors.tallied(
+spec fn Rumors.raised_counts(
   self,
   packet: [News<Subject>],
   recipient: Peer,
@@ -1108,7 +1124,7 @@ spec fn Rumors.tallied(
   every subject, item in @backlog.items {
     before.item(subject) is some(was)
       and if packet.any(news => news.subject == subject) {
-        item.is_tallied(was, recipient, before.group)
+        item.raised_count(was, recipient, before.group)
       } else {
         identical(item.counts, was.counts)
       }
@@ -1193,12 +1209,14 @@ spec fn Rumors.favors_least_repeated(
   recipient: Peer,
   room: Int,
 ) -> Bool {
-  every subject, item in @backlog.items { @gets_its_turn(subject, item, packet, recipient, room) }
+  every subject, item in @backlog.items {
+    @is_packed_if_it_fits(subject, item, packet, recipient, room)
+  }
 }
 
 // An item that may go to the recipient is left out only if it doesn't fit beside the packet's items
 // that go before it.
-spec fn Rumors.gets_its_turn(
+spec fn Rumors.is_packed_if_it_fits(
   self,
   subject: Subject,
   item: Item<Peer>,
@@ -1208,7 +1226,7 @@ spec fn Rumors.gets_its_turn(
 ) -> Bool {
   packet.any(news => news.subject == subject)
     or not item.may_go_to(recipient, @group)
-    or item.size + @backlog.size_ahead_of(item, packet.map(news => news.subject)) > room
+    or item.size + @backlog.size_in_front_of(item, packet.map(news => news.subject)) > room
 }
 
 // Behind its first item, a timer's packet is filled as any packet is.
@@ -1217,7 +1235,13 @@ spec fn Rumors.fills_behind_lead(self, packet: [News<Subject>], recipient: Peer)
   riders = packet[1..]
   @is_in_order(riders) and every subject, item in @backlog.items {
     subject == lead.subject
-      or @gets_its_turn(subject, item, riders, recipient, @settings.timer_room - @size_of(lead))
+      or @is_packed_if_it_fits(
+        subject,
+        item,
+        riders,
+        recipient,
+        @settings.timer_room - @size_of(lead),
+      )
   }
 }
 
@@ -1286,5 +1310,5 @@ proof fn Rumors.retiring_does_not_affect_riders(
 
   claim before.fills_behind_lead(packet, recipient)
 
-  @backlog.same_size_ahead(before.backlog, packet[1..].map(news => news.subject))
+  @backlog.same_size_in_front(before.backlog, packet[1..].map(news => news.subject))
 }

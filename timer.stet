@@ -7,7 +7,7 @@ pub type Wait = Duration where it > 0s
 pub type Timer { pub readonly wait: Wait, pub readonly deadline: MonotonicTime }
 
 // The deadline falls at random in the second half of the wait. Peers that heard the same news at
-// once then speak in turn, and the first can suppress the rest.
+// once then speak one after another, and the first can suppress the rest.
 pub fn Timer.start(wait: Wait, now: MonotonicTime, edit rng: Rng) -> Timer {
   claim result.wait == wait and result.runs_from(now)
   claim not result.has_run_out(now)
