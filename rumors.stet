@@ -4,6 +4,8 @@ pub module
 
 must only panic explicitly
 
+part parts/packing, parts/packing_steps, parts/packing_terms
+
 import random { Rng }
 import ./ahead { Ahead }
 import ./backlog { Backlog }
@@ -454,56 +456,6 @@ pub fn Rumors.untold(self, subject: Subject) -> List<Peer> {
   @members().filter(member => item.is_untold(member))
 }
 
-// Returns the news to attach to a packet that has this many bytes to spare, and records the sends.
-// The least repeated items go first. One that doesn't fit, or that the recipient is known to have,
-// is passed over for others. So is one that another member may lack and has been sent less often.
-// While there are members, a packet to anyone else is empty. A ride backs its item's timer off,
-// unless it's to one of the item's regulars and leaves some member untold.
-pub fn Rumors.pack(
-  edit self,
-  recipient: Peer,
-  room: Int,
-  now: MonotonicTime,
-) -> List<News<Subject>> {
-  claim terminates
-  claim (old self).size_of_all(result) <= max(room, 0)
-  claim (old self).may_send(result, recipient)
-  claim @spent_sends(result, old self)
-  claim @timed_rides(result, recipient, old self, now)
-  claim @raised_counts(result, recipient, old self)
-  claim (old self).is_in_order(result)
-  claim (old self).favors_least_repeated(result, recipient, room)
-  claim @overdue_count(now) <= (old self).overdue_count(now)
-
-  spec before = self
-  chosen = @backlog.choose(recipient, @group, room)
-  var packed = List<News<Subject>>()
-  for at, subject in chosen {
-    invariant packed.size == at and packed.map(news => news.subject) == chosen[..at]
-    invariant before.size_of_all(packed) == chosen[..at].sum(each => before.backlog.size_of(each))
-    invariant every i in at..chosen.size { identical(@item(chosen[i]), before.item(chosen[i])) }
-    invariant before.may_send(packed, recipient)
-    invariant @spent_sends(packed, before)
-    invariant @timed_rides(packed, recipient, before, now)
-    invariant @raised_counts(packed, recipient, before)
-    invariant @overdue_count(now) <= before.overdue_count(now)
-
-    spec earlier = self
-    rider = @send(subject, recipient, :ride, now)
-    prove every other, item in @backlog.items {
-      other == subject or (earlier.item(other) is some(same) and identical(item, same))
-    }
-
-    prove if @item(subject) is some(item) {
-      before.item(subject) is some(was) and @has_ridden(item, was, recipient, now)
-    }
-
-    packed.push(rider)
-  }
-
-  packed
-}
-
 // Returns the room for news in a timer's packet that's now in force.
 pub fn Rumors.timer_room(self) -> Room { @settings.timer_room }
 
@@ -531,373 +483,6 @@ pub fn Rumors.set_timer_room(edit self, room: Int) fails RoomTooSmall {
   @settings.timer_room = room
 }
 
-// Returns when to call pack_overdue next, or none if nothing is waiting. Ask again after any
-// change.
-pub fn Rumors.next_deadline(self) -> MonotonicTime? {
-  claim unreachable never called
-  claim (result is none) == (@waiting_count() == 0)
-  claim if result is some(time) {
-    (any _, item in @backlog.items { item.timer.deadline == time })
-      and every _, item in @backlog.items { time <= item.timer.deadline }
-  }
-
-  @backlog.must_get(try @backlog.first_due()).timer.deadline
-}
-
-// Returns a packet for the item whose timer ran out first, and records the sends. Call it until it
-// returns none. The recipient is chosen at random from the members that may lack the item and have
-// been sent it least, and other news rides along. An overdue item that they all have retires.
-//
-// With members, call it as pack_overdue(now: now), since the list is ignored. With none, the list
-// stands in for them, so it has to be all of your peers. If it's empty, the timer just backs off.
-pub fn Rumors.pack_overdue(
-  edit self,
-  peers: [Peer] = [],
-  now: MonotonicTime,
-) -> Packet<Subject, Peer>? {
-  claim terminates
-  claim if result is some(packet) { (old self).size_of_all(packet.news) <= @settings.timer_room }
-
-  claim if result is some(packet) {
-    @is_peer(packet.recipient, peers) and (old self).may_send(packet.news, packet.recipient)
-  }
-
-  claim if result is some(packet) {
-    @spent_sends_or_retired(packet.news, old self, peers, now)
-  } else {
-    @spent_sends_or_retired([], old self, peers, now)
-  }
-
-  claim if result is some(packet) {
-    @raised_counts(packet.news, packet.recipient, old self)
-  } else {
-    @has_same_counts(old self)
-  }
-
-  // The item whose timer it was backs off and loses its regulars, and the rest of the packet rides.
-  // Any other item backs off only if it's overdue and there are no peers.
-  claim every subject, item in @backlog.items {
-    (old self).item(subject) is some(was)
-      and if result is some(packet) and packet.news.any(news => news.subject == subject) {
-        if subject == packet.news[0].subject {
-          @has_led(item, was, now)
-        } else {
-          @has_ridden(item, was, packet.recipient, now)
-        }
-      } else {
-        identical(item.regulars, was.regulars)
-          and (item.timer == was.timer or @was_put_off(item, was, peers, now))
-      }
-  }
-
-  // It sends nothing until a timer has run out.
-  claim if result is some(packet) {
-    packet.news.first() is some(lead)
-      and (old self).item(lead.subject) is some(item)
-      and item.timer.deadline <= now
-  }
-
-  // Of the items that some peer may lack, the one whose timer ran out first leads the packet.
-  claim if result is some(packet) {
-    packet.news.first() is some(lead)
-      and (old self).item(lead.subject) is some(first)
-      and every _, item in old @backlog.items {
-        first.timer.deadline <= item.timer.deadline or @is_known_to_all(item, peers)
-      }
-  }
-
-  claim if result is some(packet) { (old self).fills_behind_lead(packet.news, packet.recipient) }
-
-  // It returns none only if each overdue item is known to all the peers.
-  claim if result is none {
-    every _, item in old @backlog.items {
-      if item.timer.deadline <= now and item.timer.deadline < MonotonicTime.distant_future() {
-        @is_known_to_all(item, peers)
-      }
-    }
-  }
-
-  // By then each of those has retired, unless there are no peers.
-  claim if result is none {
-    every subject, _ in @backlog.items { not (old self).is_needless(subject, peers, now) }
-  }
-
-  // Each packet leaves fewer timers overdue, so it does return none in the end.
-  claim if result is not none { @overdue_count(now) < (old self).overdue_count(now) }
-
-  // No timer is left overdue then, so a caller that waits for the next deadline doesn't spin.
-  claim if result is none {
-    every _, item in @backlog.items { not item.timer.has_run_out(now) }
-  }
-
-  spec before = self
-  loop {
-    decreases @overdue_count(now)
-    invariant @spent_sends_or_retired([], before, peers, now)
-    invariant @has_same_counts(before)
-    invariant @overdue_count(now) <= before.overdue_count(now)
-    invariant every subject, item in @backlog.items {
-      if before.item(subject) is some(was) {
-        identical(item.regulars, was.regulars)
-          and (item.timer == was.timer or before.was_put_off(item, was, peers, now))
-      }
-    }
-
-    // This follows from those above, but the proof is much quicker when it's said from both sides.
-    invariant every subject, was in before.backlog.items {
-      (@item(subject) is some(item) and item.timer.deadline == was.timer.deadline)
-        or before.is_known_to_all(was, peers)
-    }
-
-    subject = try @backlog.first_due()
-    item = @backlog.must_get(subject)
-    if not item.timer.has_run_out(now) { return none }
-    prove before.item(subject) is some(first) and first.timer == item.timer
-    if @rng.choice(@candidates(item, peers)) is some(recipient) {
-      prove every _, was in before.backlog.items {
-        item.timer.deadline <= was.timer.deadline or before.is_known_to_all(was, peers)
-      }
-
-      spec ready = self
-      packed = @pack_with_lead(subject, recipient, now)
-      proof ready.retiring_does_not_affect_riders(before, packed, recipient)
-      return Packet { recipient, news: packed }
-    }
-
-    // Until we've found our group there's nobody to tell, so we keep the item.
-    if @is_alone(peers) { @put_off(subject, now) } else { @retire(subject) }
-  }
-}
-
-// Returns the peers that an item's timer may send it to.
-fn Rumors.candidates(self, item: Item<Peer>, peers: [Peer]) -> List<Peer> {
-  claim every peer in result { @is_peer(peer, peers) and item.may_go_to(peer, @group) }
-  claim result.is_empty() == @is_known_to_all(item, peers)
-
-  if @group.is_empty() { return peers.filter(peer => not item.holders.has(peer)) }
-
-  item.next_in_line(@group)
-}
-
-fn Rumors.is_alone(self, peers: [Peer]) -> Bool {
-  claim result == (@group.size + peers.size == 0)
-
-  @group.is_empty() and peers.is_empty()
-}
-
-// Packs an overdue item, and then whatever can ride along with it.
-fn Rumors.pack_with_lead(
-  edit self,
-  subject: Subject,
-  recipient: Peer,
-  now: MonotonicTime,
-) -> List<News<Subject>> {
-  claim if (old @backlog).items.has(subject) { unreachable never called }
-  claim result.first() is some(first) and first.subject == subject
-  claim (old self).size_of_all(result) <= @settings.timer_room
-  claim if (old @backlog).items[subject].may_go_to(recipient, @group) {
-    (old self).may_send(result, recipient)
-  }
-
-  claim @spent_sends(result, old self)
-  claim every other, item in @backlog.items {
-    (old self).item(other) is some(was)
-      and if other == subject {
-        @has_led(item, was, now)
-      } else if result.any(news => news.subject == other) {
-        @has_ridden(item, was, recipient, now)
-      } else {
-        item.timer == was.timer and identical(item.regulars, was.regulars)
-      }
-  }
-
-  claim @raised_counts(result, recipient, old self)
-  claim (old self).fills_behind_lead(result, recipient)
-  claim if (old @backlog).items[subject].timer.has_run_out(now) {
-    @overdue_count(now) < (old self).overdue_count(now)
-  }
-
-  spec before = self
-  riders = @pack_behind(subject, recipient, now)
-  spec rode = riders
-  spec before_lead = self
-  packed = [@send(subject, recipient, :own_timer, now)] + riders
-
-  // The proof is much quicker and steadier with these steps.
-  prove packed[1..] == rode
-  prove every other: Subject {
-    packed.any(news => news.subject == other)
-      == (other == subject or rode.any(news => news.subject == other))
-  }
-
-  prove every other: Subject {
-    other == subject
-      or @sends_left(other)
-        == before.sends_left(other) - (if rode.any(news => news.subject == other) { 1 } else { 0 })
-  }
-
-  prove every other, item in @backlog.items {
-    other == subject or (before_lead.item(other) is some(same) and identical(item, same))
-  }
-
-  prove @changed_only_by_packing(before)
-  prove @sends_left(subject) == before.sends_left(subject) - 1
-  prove if @item(subject) is some(item) {
-    item.raised_count(before.backlog.items[subject], recipient, before.group)
-  }
-
-  packed
-}
-
-// Packs what can ride along in the packet of a subject's timer, and leaves its own item as it is.
-fn Rumors.pack_behind(
-  edit self,
-  subject: Subject,
-  recipient: Peer,
-  now: MonotonicTime,
-) -> List<News<Subject>> {
-  claim if (old @backlog).items.has(subject) { unreachable never called }
-  claim identical(@item(subject), (old self).item(subject))
-  claim every news in result { news.subject != subject }
-  claim (old self).may_send(result, recipient) and (old self).is_in_order(result)
-  claim @spent_sends(result, old self)
-  claim @timed_rides(result, recipient, old self, now)
-  claim @raised_counts(result, recipient, old self)
-  claim @overdue_count(now) <= (old self).overdue_count(now)
-  claim (old self).item(subject) is some(first)
-    and (old self).size_of_all(result) <= @settings.timer_room - first.size
-    and every other, item in old @backlog.items {
-      other == subject
-        or (old self).is_packed_if_it_fits(
-          other,
-          item,
-          result,
-          recipient,
-          @timer_room() - first.size,
-        )
-    }
-
-  // The lead stays out of the backlog for now, so that it can't also ride along with itself.
-  spec before = self
-  lead = @backlog.must_remove(subject)
-  spec without_lead = self
-  riders = @pack(recipient, @settings.timer_room - lead.size, now)
-
-  // What pack claims of the riders also holds of the backlog that had the lead in it.
-  proof without_lead.backlog.same_size_in_front(before.backlog, riders.map(news => news.subject))
-  prove before.is_in_order(riders)
-  prove every other, item in before.backlog.items {
-    other == subject
-      or before.is_packed_if_it_fits(
-        other,
-        item,
-        riders,
-        recipient,
-        @settings.timer_room - lead.size,
-      )
-  }
-
-  prove every other, _ in @backlog.items { other != subject and before.backlog.items.has(other) }
-  prove @timed_rides(riders, recipient, before, now)
-  prove @raised_counts(riders, recipient, before)
-  prove @changed_only_by_packing(before)
-
-  prove may_wait(lead, @settings) and lead.tracks_only(@group)
-  prove every _, item in @backlog.items { item.serial != lead.serial }
-  prove @versions.get(subject) == lead.version
-  prove every other, item in @backlog.items { @versions.get(other) == item.version }
-  @backlog.put(subject, lead)
-  prove every other, item in @backlog.items { @versions.get(other) == item.version }
-  riders
-}
-
-// Starts an item's timer again without sending it.
-fn Rumors.put_off(edit self, subject: Subject, now: MonotonicTime) {
-  claim if (old @backlog).items.has(subject) { unreachable never called }
-  claim @spent_sends([], old self)
-    and @has_same_counts(old self)
-    and @changed_only(subject, old self)
-  claim @item(subject) is some(item)
-    and item.timer.is_backed_off((old @backlog).items[subject].timer, @settings.longest_wait, now)
-    and not item.timer.has_run_out(now)
-    and identical(item.regulars, (old @backlog).items[subject].regulars)
-  claim if (old @backlog).items[subject].timer.has_run_out(now) {
-    @overdue_count(now) < (old self).overdue_count(now)
-  }
-
-  var item = @backlog.must_remove(subject)
-  item.timer.back_off(@settings.longest_wait, now, edit @rng)
-  prove may_wait(item, @settings) and item.tracks_only(@group)
-  @backlog.put(subject, item)
-}
-
-// Drops an item without sending it, and keeps its version.
-fn Rumors.retire(edit self, subject: Subject) {
-  claim @item(subject) is none
-    and @changed_only(subject, old self)
-    and @changed_only_by_packing(old self)
-  claim every now: MonotonicTime {
-    if (old self).item(subject) is some(item) and item.timer.has_run_out(now) {
-      @overdue_count(now) < (old self).overdue_count(now)
-    }
-  }
-
-  _ = @backlog.remove(subject)
-}
-
-// Going in another item's timer packet is a ride.
-type Occasion = ride | own_timer
-
-// Spends one send of a waiting item, and retires it if that was its last.
-fn Rumors.send(
-  edit self,
-  subject: Subject,
-  recipient: Peer,
-  occasion: Occasion,
-  now: MonotonicTime,
-) -> News<Subject> {
-  claim if (old @backlog).items.has(subject) { unreachable never called }
-  claim result.subject == subject and (old self).is_waiting(result)
-  claim @sends_left(subject) == (old self).sends_left(subject) - 1
-  claim if @item(subject) is some(back) {
-    (old self).item(subject) is some(was)
-      and identical(back, Item {
-        ..was,
-        sends: back.sends,
-        counts: back.counts,
-        regulars: back.regulars,
-        timer: back.timer,
-      })
-      and back.raised_count(was, recipient, @group)
-      and match occasion {
-        :ride => @has_ridden(back, was, recipient, now)
-        :own_timer => @has_led(back, was, now)
-      }
-  }
-
-  claim @changed_only(subject, old self)
-    and identical(@versions, old @versions)
-    and @next_serial == old @next_serial
-
-  claim @overdue_count(now) <= (old self).overdue_count(now)
-
-  var item = @backlog.must_remove(subject)
-  news = News { subject, version: item.version, payload: item.payload }
-  item.record_send(recipient, @group)
-  if item.is_finished() { return news }
-
-  if occasion is :own_timer { item.regulars = Set() }
-  if not item.keeps_timer(recipient, @group) {
-    item.timer.back_off(@settings.longest_wait, now, edit @rng)
-  }
-
-  prove may_wait(item, @settings) and item.tracks_only(@group)
-  prove @versions.get(subject) == item.version
-  prove every other, each in @backlog.items { @versions.get(other) == each.version }
-  @backlog.put(subject, item)
-  news
-}
-
 // Drops all that's held about a subject, including any waiting item. Its version goes too, so wait
 // until old news about it has died out, or that will be taken for new.
 pub fn Rumors.forget(edit self, subject: Subject) {
@@ -912,34 +497,11 @@ pub fn Rumors.forget(edit self, subject: Subject) {
   _ = @backlog.remove(subject)
 }
 
-// The subject's timer has run out, and every one of at least one peer is known to have its item.
-// Only proofs use this. It isn't a spec function since proved.stet chooses its calls by it.
-internal fn Rumors.is_needless(self, subject: Subject, peers: [Peer], now: MonotonicTime) -> Bool {
-  @backlog.items.get(subject) is some(item)
-    and item.timer.has_run_out(now)
-    and not @is_alone(peers)
-    and @is_known_to_all(item, peers)
-}
-
-// Every one of the timers' peers is known to have the item. Only proofs use this too.
-fn Rumors.is_known_to_all(self, item: Item<Peer>, peers: [Peer]) -> Bool {
-  if @group.is_empty() {
-    peers.all(peer => item.holders.has(peer))
-  } else {
-    @group.all(member => item.holders.has(member))
-  }
-}
-
 // The claims above are written in these terms, which are never compiled.
 
 spec fn Rumors.item(self, subject: Subject) -> Item<Peer>? { @backlog.items.get(subject) }
 
 internal spec fn Rumors.is_member(self, peer: Peer) -> Bool { @group.has(peer) }
-
-// The timers' peers are the members, or the given list if there are none.
-spec fn Rumors.is_peer(self, peer: Peer, peers: [Peer]) -> Bool {
-  if @group.is_empty() { peers.has(peer) } else { @group.has(peer) }
-}
 
 internal spec fn Rumors.may_lack(self, peer: Peer, subject: Subject) -> Bool {
   @item(subject) is some(item) and not item.holders.has(peer)
@@ -964,10 +526,6 @@ internal spec fn Rumors.deadline(self, subject: Subject) -> MonotonicTime {
 }
 
 internal spec fn Rumors.waiting_subjects(self) -> [Subject] { @backlog.items.keys() }
-
-internal spec fn Rumors.overdue_count(self, now: MonotonicTime) -> Int {
-  @backlog.overdue_count(now)
-}
 
 // The subject's timer has run out, and one of the peers isn't known to have its item.
 internal spec fn Rumors.is_owed(self, subject: Subject, peers: [Peer], now: MonotonicTime) -> Bool {
@@ -1048,203 +606,6 @@ spec fn Rumors.is_fresh(
     and every _, other in @backlog.items { other.serial <= item.serial }
 }
 
-spec fn Rumors.size_of_all(self, packet: [News<Subject>]) -> Int {
-  packet.sum(news => @size_of(news))
-}
-
-// The packet has only news that's waiting and that may go to the recipient, and none twice.
-spec fn Rumors.may_send(self, packet: [News<Subject>], recipient: Peer) -> Bool {
-  (every news in packet {
-    @is_waiting(news) and @item(news.subject) is some(item) and item.may_go_to(recipient, @group)
-  })
-    and every j in 0..packet.size {
-      every i in 0..j { packet[i].subject != packet[j].subject }
-    }
-}
-
-// Each item in the packet has one send fewer than before, and every other has just as many. Apart
-// from that, only timers, regulars and members' counts have changed.
-spec fn Rumors.spent_sends(self, packet: [News<Subject>], before: Rumors<Subject, Peer>) -> Bool {
-  @changed_only_by_packing(before)
-    and every subject: Subject { @spent_send_if_packed(subject, packet, before) }
-}
-
-// The same, except that an overdue item which all the peers have may have retired.
-spec fn Rumors.spent_sends_or_retired(
-  self,
-  packet: [News<Subject>],
-  before: Rumors<Subject, Peer>,
-  peers: [Peer],
-  now: MonotonicTime,
-) -> Bool {
-  @changed_only_by_packing(before) and every subject: Subject {
-    @spent_send_if_packed(subject, packet, before)
-      or (before.is_needless(subject, peers, now) and @item(subject) is none)
-  }
-}
-
-spec fn Rumors.spent_send_if_packed(
-  self,
-  subject: Subject,
-  packet: [News<Subject>],
-  before: Rumors<Subject, Peer>,
-) -> Bool {
-  @sends_left(subject)
-    == before.sends_left(subject)
-      - (if packet.any(news => news.subject == subject) { 1 } else { 0 })
-}
-
-// Items may have been sent or have retired, and their timers and regulars may have changed. Nothing
-// else has.
-spec fn Rumors.changed_only_by_packing(self, before: Rumors<Subject, Peer>) -> Bool {
-  @settings == before.settings
-    and identical(@versions, before.versions)
-    and identical(@group, before.group)
-    and @next_serial == before.next_serial
-    and every subject, item in @backlog.items {
-      before.item(subject) is some(was)
-        and identical(item, Item {
-          ..was,
-          sends: item.sends,
-          counts: item.counts,
-          regulars: item.regulars,
-          timer: item.timer,
-        })
-        and item.sends >= was.sends
-    }
-}
-
-// Each item in the packet has added it to the recipient's count, and no other count has changed.
-spec fn Rumors.raised_counts(
-  self,
-  packet: [News<Subject>],
-  recipient: Peer,
-  before: Rumors<Subject, Peer>,
-) -> Bool {
-  every subject, item in @backlog.items {
-    before.item(subject) is some(was)
-      and if packet.any(news => news.subject == subject) {
-        item.raised_count(was, recipient, before.group)
-      } else {
-        identical(item.counts, was.counts)
-      }
-  }
-}
-
-spec fn Rumors.has_same_counts(self, before: Rumors<Subject, Peer>) -> Bool {
-  every subject, item in @backlog.items {
-    before.item(subject) is some(was) and identical(item.counts, was.counts)
-  }
-}
-
-// The item has had a ride, and keeps its regulars. Its timer has backed off, unless the ride was to
-// a regular and left a member untold.
-spec fn Rumors.has_ridden(
-  self,
-  item: Item<Peer>,
-  was: Item<Peer>,
-  recipient: Peer,
-  now: MonotonicTime,
-) -> Bool {
-  identical(item.regulars, was.regulars)
-    and if was.is_ride_to_regular(recipient, @group) {
-      item.timer == was.timer
-    } else {
-      item.timer.is_backed_off(was.timer, @settings.longest_wait, now)
-    }
-}
-
-// The item has been sent by its own timer.
-spec fn Rumors.has_led(self, item: Item<Peer>, was: Item<Peer>, now: MonotonicTime) -> Bool {
-  item.regulars.is_empty() and item.timer.is_backed_off(was.timer, @settings.longest_wait, now)
-}
-
-// Each item in the packet has ridden, and no other's timer or regulars have changed.
-spec fn Rumors.timed_rides(
-  self,
-  packet: [News<Subject>],
-  recipient: Peer,
-  before: Rumors<Subject, Peer>,
-  now: MonotonicTime,
-) -> Bool {
-  every subject, item in @backlog.items {
-    before.item(subject) is some(was)
-      and if packet.any(news => news.subject == subject) {
-        @has_ridden(item, was, recipient, now)
-      } else {
-        item.timer == was.timer and identical(item.regulars, was.regulars)
-      }
-  }
-}
-
-// The item's timer had run out with nobody to tell, and has backed off.
-spec fn Rumors.was_put_off(
-  self,
-  item: Item<Peer>,
-  was: Item<Peer>,
-  peers: [Peer],
-  now: MonotonicTime,
-) -> Bool {
-  was.timer.has_run_out(now)
-    and @is_alone(peers)
-    and item.timer.is_backed_off(was.timer, @settings.longest_wait, now)
-    and not item.timer.has_run_out(now)
-}
-
-// The least sent items come first. Ties go to the one that the fewest peers have said, then to the
-// largest, and then to the oldest.
-spec fn Rumors.is_in_order(self, packet: [News<Subject>]) -> Bool {
-  every j in 0..packet.size {
-    every i in 0..j {
-      @item(packet[i].subject) is some(earlier)
-        and @item(packet[j].subject) is some(later)
-        and earlier.goes_before(later)
-    }
-  }
-}
-
-spec fn Rumors.favors_least_repeated(
-  self,
-  packet: [News<Subject>],
-  recipient: Peer,
-  room: Int,
-) -> Bool {
-  every subject, item in @backlog.items {
-    @is_packed_if_it_fits(subject, item, packet, recipient, room)
-  }
-}
-
-// An item that may go to the recipient is left out only if it doesn't fit beside the packet's items
-// that go before it.
-spec fn Rumors.is_packed_if_it_fits(
-  self,
-  subject: Subject,
-  item: Item<Peer>,
-  packet: [News<Subject>],
-  recipient: Peer,
-  room: Int,
-) -> Bool {
-  packet.any(news => news.subject == subject)
-    or not item.may_go_to(recipient, @group)
-    or item.size + @backlog.size_in_front_of(item, packet.map(news => news.subject)) > room
-}
-
-// Behind its first item, a timer's packet is filled as any packet is.
-spec fn Rumors.fills_behind_lead(self, packet: [News<Subject>], recipient: Peer) -> Bool {
-  lead = packet.first() else return false
-  riders = packet[1..]
-  @is_in_order(riders) and every subject, item in @backlog.items {
-    subject == lead.subject
-      or @is_packed_if_it_fits(
-        subject,
-        item,
-        riders,
-        recipient,
-        @settings.timer_room - @size_of(lead),
-      )
-  }
-}
-
 // Nothing is known of what the peer has or has been sent, and nothing else about an item has
 // changed.
 spec fn Rumors.has_forgotten(self, peer: Peer, before: Rumors<Subject, Peer>) -> Bool {
@@ -1289,26 +650,4 @@ spec fn Rumors.changed_only(self, subject: Subject, before: Rumors<Subject, Peer
     other == subject
       or (identical(@item(other), before.item(other)) and @version(other) == before.version(other))
   }
-}
-
-proof fn Rumors.retiring_does_not_affect_riders(
-  self,
-  before: Rumors<Subject, Peer>,
-  packet: [News<Subject>],
-  recipient: Peer,
-) {
-  require @settings == before.settings and identical(@group, before.group)
-  require @fills_behind_lead(packet, recipient)
-  require every news in packet { @backlog.items.has(news.subject) }
-  require every subject, item in @backlog.items {
-    before.item(subject) is some(was) and identical(item, was)
-  }
-
-  require every subject, was in before.backlog.items {
-    @backlog.items.has(subject) or was.holders.has(recipient)
-  }
-
-  claim before.fills_behind_lead(packet, recipient)
-
-  @backlog.same_size_in_front(before.backlog, packet[1..].map(news => news.subject))
 }

@@ -28,7 +28,7 @@ if grep "left to the prover of claims" "$projects/guards.txt"; then exit 1; fi
 
 # It would have to prove a `proved require` again, and every claim that that rests on, for its own
 # types. The prover doesn't find those proofs for all types.
-if grep -n "^ *proved require" ./*.stet; then exit 1; fi
+if grep -n "^ *proved require" ./*.stet ./*/*.stet; then exit 1; fi
 
 new_importer readme
 awk '/^```/ { fences++; next } fences == 1' "$package/README.md" > src/main.stet
