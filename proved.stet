@@ -1,7 +1,7 @@
 // This file is only here for its proofs, which are about whole runs of calls. It also has the
 // package's other claims proved for subjects and peers that are Text.
 
-import ./rumors { News, Rumors }
+import ./rumors { News, Packet, Rumors }
 
 pub type Call =
   | queue(News<Text>)
@@ -14,6 +14,39 @@ pub type Call =
   | add_member(Text)
   | remove_member(Text)
   | set_timer_room(Int)
+
+// What a call did to spread news.
+type Outcome = sent(Packet<Text, Text>) | called_newer(News<Text>) | nothing
+
+// Each proof that takes a list of calls names just those that it leaves out, so it also covers any
+// call that's added here. This is inline because the prover misses one of those proofs otherwise.
+inline fn make_call(edit rumors: Rumors<Text, Text>, call: Call, now: MonotonicTime) -> Outcome {
+  match call {
+    :queue(news) => {
+      freshness = rumors.queue(news, now) catch _ { return :nothing }
+      if freshness == :newer { return :called_newer(news) }
+    }
+    :hear(peer, news) => {
+      freshness = rumors.hear(peer, news, now) catch _ { return :nothing }
+      if freshness == :newer { return :called_newer(news) }
+    }
+    :acknowledge(peer, subject, version) => rumors.acknowledge(peer, subject, version)
+    :pack(recipient, room) => {
+      news = rumors.pack(recipient, room, now)
+      return :sent(Packet { recipient, news })
+    }
+    :pack_overdue(peers) => if rumors.pack_overdue(peers, now) is some(packet) {
+      return :sent(packet)
+    }
+    :forget_peer(peer) => rumors.forget_peer(peer)
+    :forget(subject) => rumors.forget(subject)
+    :add_member(peer) => rumors.add_member(peer)
+    :remove_member(peer) => rumors.remove_member(peer)
+    :set_timer_room(room) => rumors.set_timer_room(room) catch _ {}
+  }
+
+  :nothing
+}
 
 // Makes the calls, and returns how many packets carried news about a subject. It leaves out calls
 // that could replace, suppress or forget that news.
@@ -29,27 +62,18 @@ pub fn total_sends(
   for (now, call) in calls {
     invariant sends + rumors.sends_left(subject) == (old rumors).sends_left(subject)
 
-    match call {
-      :queue(news) => if news.subject != subject
-          or rumors.freshness(subject, news.version) != :newer {
-        _ = rumors.queue(news, now) catch _ { continue }
-      }
-      :hear(peer, news) => if news.subject != subject
-          or rumors.freshness(subject, news.version) == :older {
-        _ = rumors.hear(peer, news, now) catch _ { continue }
-      }
-      :acknowledge(peer, about, version) => rumors.acknowledge(peer, about, version)
-      :pack(peer, room) => if carries(rumors.pack(peer, room, now), subject) { sends += 1 }
-      :pack_overdue(peers) => if not rumors.is_needless(subject, peers, now)
-          and rumors.pack_overdue(peers, now) is some(packet)
-          and carries(packet.news, subject) {
-        sends += 1
-      }
-      :forget_peer(peer) => rumors.forget_peer(peer)
-      :forget(other) => if other != subject { rumors.forget(other) }
-      :add_member(peer) => rumors.add_member(peer)
-      :remove_member(peer) => rumors.remove_member(peer)
-      :set_timer_room(room) => rumors.set_timer_room(room) catch _ {}
+    is_left_out = match call {
+      :queue(news) => news.subject == subject and rumors.freshness(subject, news.version) == :newer
+      :hear(_, news) =>
+        news.subject == subject and rumors.freshness(subject, news.version) != :older
+      :pack_overdue(peers) => rumors.is_needless(subject, peers, now)
+      :forget(about) => about == subject
+      else => false
+    }
+
+    if is_left_out { continue }
+    if make_call(edit rumors, call, now) is :sent(packet) and carries(packet.news, subject) {
+      sends += 1
     }
   }
 
@@ -132,27 +156,18 @@ pub fn is_told_again(
   for (now, call) in calls {
     invariant rumors.spares(holder, subject, version)
 
-    var told = List<News<Text>>()
-    match call {
-      :queue(news) => _ = rumors.queue(news, now) catch _ { continue }
-      :hear(peer, news) => _ = rumors.hear(peer, news, now) catch _ { continue }
-      :acknowledge(peer, about, acknowledged) => rumors.acknowledge(peer, about, acknowledged)
-      :pack(peer, room) => {
-        packed = rumors.pack(peer, room, now)
-        if peer == holder { told = packed }
-      }
-      :pack_overdue(peers) => if rumors.pack_overdue(peers, now) is some(packet)
-          and packet.recipient == holder {
-        told = packet.news
-      }
-      :forget_peer(peer) => if peer != holder { rumors.forget_peer(peer) }
-      :forget(other) => if other != subject { rumors.forget(other) }
-      :add_member(peer) => rumors.add_member(peer)
-      :remove_member(peer) => if peer != holder { rumors.remove_member(peer) }
-      :set_timer_room(room) => rumors.set_timer_room(room) catch _ {}
+    is_left_out = match call {
+      :forget_peer(peer) | :remove_member(peer) => peer == holder
+      :forget(about) => about == subject
+      else => false
     }
 
-    if told.any(news => news.subject == subject and news.version <= version) { return true }
+    if is_left_out { continue }
+    if make_call(edit rumors, call, now) is :sent(packet)
+        and packet.recipient == holder
+        and packet.news.any(news => news.subject == subject and news.version <= version) {
+      return true
+    }
   }
 
   false
@@ -175,7 +190,12 @@ pub fn spreads_stale_news(
     invariant rumors.version(heard.subject) is some(newest) and newest >= heard.version
 
     if call is :forget(subject) and subject == heard.subject { continue }
-    spread = make_call(edit rumors, call, now)
+    spread: List<News<Text>> = match make_call(edit rumors, call, now) {
+      :sent(packet) => packet.news
+      :called_newer(news) => [news]
+      :nothing => []
+    }
+
     if spread.any(news => news.subject == heard.subject and news.version < heard.version) {
       return true
     }
@@ -208,32 +228,20 @@ pub fn extra_sends_to_busy_peer(
         and rumors.count(quiet, subject) == to_quiet
         and rumors.count(busy, subject) >= to_busy)
 
-    var told: Text? = none
-    match call {
-      :queue(news) => if news.subject != subject {
-        _ = rumors.queue(news, now) catch _ { continue }
-      }
-      :hear(peer, news) => if news.subject != subject
-          or (peer != quiet and rumors.freshness(subject, news.version) != :newer) {
-        _ = rumors.hear(peer, news, now) catch _ { continue }
-      }
-      :acknowledge(peer, about, version) => if peer != quiet or about != subject {
-        rumors.acknowledge(peer, about, version)
-      }
-      :pack(peer, room) => if carries(rumors.pack(peer, room, now), subject) { told = peer }
-      :pack_overdue(peers) => if rumors.pack_overdue(peers, now) is some(packet)
-          and carries(packet.news, subject) {
-        told = packet.recipient
-      }
-      :forget_peer(peer) => if peer != busy and peer != quiet { rumors.forget_peer(peer) }
-      :forget(other) => rumors.forget(other)
-      :add_member(peer) => rumors.add_member(peer)
-      :remove_member(peer) => if peer != busy and peer != quiet { rumors.remove_member(peer) }
-      :set_timer_room(room) => rumors.set_timer_room(room) catch _ {}
+    is_left_out = match call {
+      :queue(news) => news.subject == subject
+      :hear(peer, news) => news.subject == subject
+        and (peer == quiet or rumors.freshness(subject, news.version) == :newer)
+      :acknowledge(peer, about, _) => peer == quiet and about == subject
+      :forget_peer(peer) | :remove_member(peer) => peer == busy or peer == quiet
+      else => false
     }
 
-    if told == busy { to_busy += 1 }
-    if told == quiet { to_quiet += 1 }
+    if is_left_out { continue }
+    if make_call(edit rumors, call, now) is :sent(packet) and carries(packet.news, subject) {
+      if packet.recipient == busy { to_busy += 1 }
+      if packet.recipient == quiet { to_quiet += 1 }
+    }
   }
 
   to_busy - to_quiet
@@ -260,41 +268,16 @@ pub fn ride_to_busy_member(
     if rumors.untold(subject).is_empty() { return }
     prove rumors.has_untold(subject)
 
-    match call {
-      :queue(news) => _ = rumors.queue(news, now) catch _ { continue }
-      :hear(peer, news) => _ = rumors.hear(peer, news, now) catch _ { continue }
-      :acknowledge(peer, about, version) => rumors.acknowledge(peer, about, version)
-      :pack(_, room) => _ = rumors.pack(busy, room, now)
-      :pack_overdue(_) => {}
-      :forget_peer(peer) => if peer != busy { rumors.forget_peer(peer) }
-      :forget(other) => rumors.forget(other)
-      :add_member(peer) => rumors.add_member(peer)
-      :remove_member(peer) => if peer != busy { rumors.remove_member(peer) }
-      :set_timer_room(room) => rumors.set_timer_room(room) catch _ {}
+    is_left_out = match call {
+      :pack(peer, _) => peer != busy
+      :pack_overdue(_) => true
+      :forget_peer(peer) | :remove_member(peer) => peer == busy
+      else => false
     }
-  }
-}
 
-// Returns the news that the call sent, or called newer.
-fn make_call(edit rumors: Rumors<Text, Text>, call: Call, now: MonotonicTime) -> List<News<Text>> {
-  match call {
-    :queue(news) => if (rumors.queue(news, now) catch _ { return [] }) == :newer { return [news] }
-    :hear(peer, news) => if (rumors.hear(peer, news, now) catch _ { return [] }) == :newer {
-      return [news]
-    }
-    :acknowledge(peer, subject, version) => rumors.acknowledge(peer, subject, version)
-    :pack(peer, room) => return rumors.pack(peer, room, now)
-    :pack_overdue(peers) => if rumors.pack_overdue(peers, now) is some(packet) {
-      return packet.news
-    }
-    :forget_peer(peer) => rumors.forget_peer(peer)
-    :forget(subject) => rumors.forget(subject)
-    :add_member(peer) => rumors.add_member(peer)
-    :remove_member(peer) => rumors.remove_member(peer)
-    :set_timer_room(room) => rumors.set_timer_room(room) catch _ {}
+    if is_left_out { continue }
+    _ = make_call(edit rumors, call, now)
   }
-
-  []
 }
 
 fn carries(packet: [News<Text>], subject: Text) -> Bool {
