@@ -171,7 +171,8 @@ spec fn may_wait<Peer: Key + Copy + Owned>(item: Item<Peer>, settings: Settings)
 }
 
 // The same peers are ahead as before, apart from those whose versions have now been seen.
-spec fn Rumors.only_caught_up(self, before: Rumors<Subject, Peer>) -> Bool {
+// If this is private, `stet check` wrongly warns that nothing uses it.
+internal spec fn Rumors.only_caught_up(self, before: Rumors<Subject, Peer>) -> Bool {
   every peer: Peer, subject: Subject, version: u64 {
     @is_ahead(peer, subject, version)
       == (before.is_ahead(peer, subject, version) and @is_unseen(subject, version))
