@@ -266,7 +266,9 @@ pub fn ride_to_busy_member(
     invariant if was_told and rumors.has_untold(subject) { rumors.deadline(subject) <= due }
 
     if rumors.untold(subject).is_empty() { return }
-    prove rumors.has_untold(subject)
+
+    // The invariants take a long search unless the prover is told that an item is waiting.
+    prove rumors.has_untold(subject) and rumors.sends_left(subject) > 0
 
     is_left_out = match call {
       :pack(peer, _) => peer != busy
