@@ -25,7 +25,7 @@ pub fn Backlog.new() -> Backlog<Subject, Peer> {
   Backlog { items: Map(), by_rank: SortedMap.new(), by_deadline: SortedMap.new() }
 }
 
-// Adds an item, in place of any other about the same subject.
+// Adds an item. The caller has to have removed any other about the same subject.
 pub fn Backlog.put(edit self, subject: Subject, take item: Item<Peer>) {
   claim identical(@items.get(subject), some(old item))
   claim every other: Subject {
@@ -37,13 +37,12 @@ pub fn Backlog.put(edit self, subject: Subject, take item: Item<Peer>) {
       <= (old self).overdue_count(now) + (if (old item).timer.has_run_out(now) { 1 } else { 0 })
   }
 
-  _ = @remove(subject)
   if @by_rank.put(item.rank(), subject) is not none { unreachable("no two items share a rank") }
   if @by_deadline.put(item.deadline_key(), subject) is not none {
     unreachable("no two items share a deadline key")
   }
 
-  @items[subject] = item
+  if @items.put(subject, item) is not none { unreachable("no two items share a subject") }
 }
 
 pub fn Backlog.remove(edit self, subject: Subject) -> Item<Peer>? {

@@ -65,8 +65,14 @@ pub fn Rumors.queue(
 
   if @backlog.remove(subject) is some(replaced) { item.take_over(replaced) }
   @next_serial += 1
+
+  // Rumors claims that only newest versions wait. That didn't hold until the replaced item was
+  // removed, and the prover needs telling that it does again.
   prove every other, each in @backlog.items { @versions.get(other) == each.version }
-  prove may_wait(item, @settings) and item.tracks_only(@group)
+
+  // It also claims that only members are regulars. Without this step, it takes a long search to see
+  // that for those that were taken over.
+  prove item.tracks_only(@group)
   @backlog.put(subject, item)
   :newer
 }
@@ -217,8 +223,6 @@ fn Rumors.add_speaker(edit self, peer: Peer, subject: Subject) {
   var item = @backlog.remove(subject) else return
   item.holders.add(peer)
   item.speakers.add(peer)
-  prove @versions.get(subject) == item.version
-  prove every other, each in @backlog.items { @versions.get(other) == each.version }
   if item.speakers.size < @settings.quiet_after { @backlog.put(subject, item) }
 }
 

@@ -136,12 +136,10 @@ fn Rumors.pack_behind(
   prove @raised_counts(riders, recipient, before)
   prove @changed_only_by_packing(before)
 
-  prove may_wait(lead, @settings) and lead.tracks_only(@group)
+  // Rumors claims that no two items share a serial number. The others have changed while the lead
+  // was out, so without this step that takes a long search.
   prove every _, item in @backlog.items { item.serial != lead.serial }
-  prove @versions.get(subject) == lead.version
-  prove every other, item in @backlog.items { @versions.get(other) == item.version }
   @backlog.put(subject, lead)
-  prove every other, item in @backlog.items { @versions.get(other) == item.version }
   riders
 }
 
@@ -161,7 +159,6 @@ fn Rumors.put_off(edit self, subject: Subject, now: MonotonicTime) {
 
   var item = @backlog.must_remove(subject)
   item.timer.back_off(@settings.longest_wait, now, edit @rng)
-  prove may_wait(item, @settings) and item.tracks_only(@group)
   @backlog.put(subject, item)
 }
 
@@ -225,9 +222,6 @@ fn Rumors.send(
     item.timer.back_off(@settings.longest_wait, now, edit @rng)
   }
 
-  prove may_wait(item, @settings) and item.tracks_only(@group)
-  prove @versions.get(subject) == item.version
-  prove every other, each in @backlog.items { @versions.get(other) == each.version }
   @backlog.put(subject, item)
   news
 }
