@@ -30,13 +30,19 @@ if grep "left to the prover of claims" "$projects/guards.txt"; then exit 1; fi
 # types. The prover doesn't find those proofs for all types.
 if grep -n "^ *proved require" ./*.stet ./*/*.stet; then exit 1; fi
 
-new_importer readme
-awk '/^```/ { fences++; next } fences == 1' "$package/README.md" > src/main.stet
+# Prints the README's block of code in this language.
+readme_block() {
+  awk -v fence='```'"$1" '/^```/ { is_inside = ($0 == fence); next } is_inside' "$package/README.md"
+}
+
+cd "$projects"
+eval "$(readme_block sh | sed 's/DIR/"$package"/')"
+readme_block stet > src/main.stet
+readme_block text > "$projects/expected.txt"
+stet run | diff "$projects/expected.txt" -
 release
 out/main > printed.txt
-cat printed.txt
-test "$(wc -l < printed.txt)" -eq 4
-test "$(head -n 1 printed.txt)" = "door rides to ann"
+diff "$projects/expected.txt" printed.txt
 
 new_importer demo
 for file in "$package"/demo/*.stet; do
